@@ -1,0 +1,84 @@
+// How a strand of stitches becomes a flat scarf.
+//
+// A *cell* is a place on the scarf's face, numbered from the bottom left, a row at a time. As in
+// any knitting chart, the yarn starts at the bottom right and turns at the end of each row. A
+// stitch is *worked* by the knitter, and *shows* as itself or its opposite on the face.
+import ./stitch { Stitch, opposite }
+
+// Two neighboring groups of stitches in a row, which swap places once they've been worked.
+pub data Cable { first_cell: Size, group_size: Size }
+
+pub fn Cable.size(self) -> Int { 2 * @group_size }
+
+pub fn Cable.covers(self, cell: Size) -> Bool { @first_cell <= cell < @first_cell + @size() }
+
+pub type Length = Int where 1 <= it <= 1000
+
+pub data Layout { width: Length, rows: Length, cables: List<Cable> = [] }
+
+pub fn Layout.size(self) -> Size { @width * @rows }
+
+pub fn Layout.row_of(self, cell: Size) -> Size { cell / @width }
+
+pub fn Layout.column_of(self, cell: Size) -> Size { cell % @width }
+
+// Whether the knitter works this row from the back. Rows count from 0.
+pub fn is_turned(row: Size) -> Bool { row % 2 == 1 }
+
+// Returns the cell where this one's stitch lay before any cable moved it.
+fn Layout.uncrossed(self, cell: Size) -> Size {
+  cable = @cables.first_where(each_cable => each_cable.covers(cell)) else return cell
+  if cell < cable.first_cell + cable.group_size {
+    cell + cable.group_size
+  } else {
+    cell - cable.group_size
+  }
+}
+
+// Returns how many stitches were worked before the one in this cell.
+pub fn Layout.yarn_position(self, cell: Size) -> Size {
+  worked_at = @uncrossed(cell)
+  row = @row_of(worked_at)
+  column = @column_of(worked_at)
+  row * @width + if is_turned(row) { column } else { @width - 1 - column }
+}
+
+// Converts a worked stitch to what shows in this cell, or the other way around.
+pub fn Layout.facing(self, cell: Size, stitch: Stitch) -> Stitch {
+  if is_turned(@row_of(cell)) { opposite(stitch) } else { stitch }
+}
+
+// Returns which stitch of a repeat lands in this cell.
+pub fn Layout.slot_of(self, cell: Size, repeat_size: Size) -> Size {
+  require repeat_size > 0
+  claim result < repeat_size
+
+  @yarn_position(cell) % repeat_size
+}
+
+// Returns what shows in this cell when `repeat` is worked over and over.
+pub fn Layout.shown(self, repeat: [Stitch], cell: Size) -> Stitch {
+  require repeat.size > 0
+
+  @facing(cell, repeat[@slot_of(cell, repeat.size)])
+}
+
+// Returns what shows in every cell.
+pub fn Layout.knit(self, repeat: [Stitch]) -> List<Stitch> {
+  require repeat.size > 0
+
+  List.filled_by(@size(), cell => @shown(repeat, cell))
+}
+
+// Returns the cells that touch this one at a side or a corner.
+pub fn Layout.around(self, cell: Size) -> List<Size> {
+  var cells = List<Size>()
+  for row in max(@row_of(cell) - 1, 0)..min(@row_of(cell) + 2, @rows) {
+    for column in max(@column_of(cell) - 1, 0)..min(@column_of(cell) + 2, @width) {
+      other = row * @width + column
+      if other != cell { cells.push(other) }
+    }
+  }
+
+  cells
+}
