@@ -3,21 +3,25 @@
 import ./puzzle { Puzzle, is_mending }
 import ./sampler { stitches_per_letter }
 import ./stitch { Stitch }
+import ./tally { Tally, Term, holds, is_part_of, is_true }
 
 // From the easiest to the hardest.
 pub type Deduction =
-  | carry        // copy a stitch from another repeat
-  | find_length  // rule out each length at which two surviving stitches would disagree
+  | carry            // copy a stitch from another repeat
+  | count_daisy      // see that a daisy's missing neighbors are all purls, or all knits
+  | find_length      // rule out each length at which two surviving stitches would disagree
+  | compare_daisies  // set two daisies' counts against each other, where they share stitches
 
-pub data Solution { repeat: List<Stitch>, hardest: Deduction }
+// The stitches that one daisy gives, or two together. The daisies are named by their cells.
+pub data Step { daisies: List<Size>, found: List<Term> }
+
+pub data Solution { repeat: List<Stitch>, hardest: Deduction, steps: List<Step> = [] }
 
 // The stitches of one repeat, as far as they've been found.
 type Known = List<Stitch?>
 
-spec fn is_part_of(known: [Stitch?], repeat: [Stitch]) -> Bool {
-  known.size == repeat.size
-    and every slot, found in known { found is none or found == repeat[slot] }
-}
+// A daisy that still has unknown stitches around it.
+data Clue { cell: Size, tally: Tally }
 
 // Returns none if the deductions run out before the scarf is mended. It takes it on trust that the
 // puzzle has a mending at all.
@@ -26,9 +30,31 @@ pub fn solve(puzzle: Puzzle) -> Solution? {
     if result is some(solution) and is_mending(puzzle, repeat) { solution.repeat == repeat }
   }
 
-  known = try carry_at_only_length(puzzle)
-  hardest: Deduction = if puzzle.hides_length() { :find_length } else { :carry }
-  Solution { repeat: try completed(known), hardest }
+  var known = try carry_at_only_length(puzzle)
+  var steps = List<Step>()
+  while known.has(none) {
+    invariant every repeat: List<Stitch> {
+      if is_mending(puzzle, repeat) { is_part_of(known, repeat) }
+    }
+
+    clues = open_clues(puzzle, known)
+    step = try (count_one(clues) else compare_two(clues))
+    fill_in(edit known, step.found)
+    steps.push(step)
+  }
+
+  Solution { repeat: try completed(known), hardest: hardest_used(puzzle, steps), steps }
+}
+
+table hardest_of(compares: Bool, hides_length: Bool, counts: Bool) -> Deduction {
+  true | _    | _    => :compare_daisies
+  _    | true | _    => :find_length
+  _    | _    | true => :count_daisy
+  _    | _    | _    => :carry
+}
+
+fn hardest_used(puzzle: Puzzle, steps: [Step]) -> Deduction {
+  hardest_of(steps.any(step => step.daisies.size > 1), puzzle.hides_length(), not steps.is_empty())
 }
 
 // Gathers the surviving stitches into one repeat. Returns none if two of them disagree.
@@ -77,6 +103,87 @@ fn carry_at_only_length(puzzle: Puzzle) -> Known? {
   }
 
   only
+}
+
+fn open_clues(puzzle: Puzzle, known: [Stitch?]) -> List<Clue> {
+  require known.size > 0
+  claim every repeat: List<Stitch> {
+    if is_mending(puzzle, repeat) and is_part_of(known, repeat) { all_hold(result, repeat) }
+  }
+
+  var clues = List<Clue>()
+  for cell, mark in puzzle.marks {
+    invariant every repeat: List<Stitch> {
+      if is_mending(puzzle, repeat) and is_part_of(known, repeat) { all_hold(clues, repeat) }
+    }
+
+    :daisy(purls) = mark else continue
+    open = tally.of_daisy(puzzle.layout, cell, purls, known)
+    if not open.terms.is_empty() { clues.push(Clue { cell, tally: open }) }
+  }
+
+  clues
+}
+
+spec fn all_hold(clues: [Clue], repeat: [Stitch]) -> Bool {
+  every clue in clues { holds(clue.tally, repeat) }
+}
+
+spec fn all_true(terms: [Term], repeat: [Stitch]) -> Bool {
+  every term in terms { is_true(term, repeat) }
+}
+
+fn count_one(clues: [Clue]) -> Step? {
+  claim every repeat: List<Stitch> {
+    if result is some(step) and all_hold(clues, repeat) { all_true(step.found, repeat) }
+  }
+
+  for clue in clues {
+    found = clue.tally.forced()
+    if not found.is_empty() { return Step { daisies: [clue.cell], found } }
+  }
+
+  none
+}
+
+fn compare_two(clues: [Clue]) -> Step? {
+  claim every repeat: List<Stitch> {
+    if result is some(step) and all_hold(clues, repeat) { all_true(step.found, repeat) }
+  }
+
+  for at, first in clues {
+    for second in clues[at + 1..] {
+      found = forced_together(first.tally, second.tally)
+      if not found.is_empty() { return Step { daisies: [first.cell, second.cell], found } }
+    }
+  }
+
+  none
+}
+
+// Stitches that show the same way beside both daisies drop out of the difference of their counts.
+// Those that a turned row has reversed beside one of them drop out of the sum.
+fn forced_together(first: Tally, second: Tally) -> List<Term> {
+  claim every repeat: List<Stitch> {
+    if holds(first, repeat) and holds(second, repeat) { all_true(result, repeat) }
+  }
+
+  by_difference = first.plus(second.inverted()).forced()
+  if by_difference.is_empty() { first.plus(second).forced() } else { by_difference }
+}
+
+fn fill_in(edit known: Known, found: [Term]) {
+  claim every repeat: List<Stitch> {
+    if is_part_of(old known, repeat) and all_true(found, repeat) { is_part_of(known, repeat) }
+  }
+
+  for term in found {
+    invariant every repeat: List<Stitch> {
+      if is_part_of(old known, repeat) and all_true(found, repeat) { is_part_of(known, repeat) }
+    }
+
+    known[term.slot] = term.stitch
+  }
 }
 
 fn completed(known: [Stitch?]) -> List<Stitch>? {
