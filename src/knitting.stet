@@ -82,3 +82,15 @@ pub fn Layout.around(self, cell: Size) -> List<Size> {
 
   cells
 }
+
+pub fn Layout.purls_around(self, repeat: [Stitch], cell: Size) -> Size {
+  require repeat.size > 0
+
+  @around(cell).count(other => @shown(repeat, other) == :purl)
+}
+
+// Returns the cells that touch this one at a side.
+pub fn Layout.beside(self, cell: Size) -> List<Size> {
+  @around(cell)
+    .filter(other => @row_of(other) == @row_of(cell) or @column_of(other) == @column_of(cell))
+}

@@ -30,3 +30,19 @@ pub spec fn agrees(layout: Layout, repeat: [Stitch], cell: Size, mark: Mark) -> 
       layout.around(cell).count(other => layout.shown(repeat, other) == :purl) == purls
   }
 }
+
+pub fn Puzzle.is_mended_by(self, repeat: [Stitch]) -> Bool {
+  claim result == is_mending(self, repeat)
+
+  if repeat.size % stitches_per_letter != 0 { return false }
+  if not (@shortest <= repeat.size / stitches_per_letter <= @longest) { return false }
+  for cell, mark in @marks {
+    match mark {
+      :whole(stitch) => if @layout.shown(repeat, cell) != stitch { return false }
+      :eaten => {}
+      :daisy(purls) => if @layout.purls_around(repeat, cell) != purls { return false }
+    }
+  }
+
+  true
+}

@@ -1,0 +1,34 @@
+// A finished puzzle with its answer. Nothing is printed unless it has passed through here.
+import ./puzzle { Puzzle, is_mending }
+import ./sampler { Message, stitches_of }
+import ./solver { Deduction, Step, solve }
+import ./stitch { Stitch }
+
+pub table Grade | needs: Deduction {
+  easy          | :carry
+}
+
+pub type Scarf {
+  pub readonly puzzle: Puzzle,
+  pub readonly grade: Grade,
+  pub readonly message: Message,
+  pub readonly repeat: List<Stitch>,
+  pub readonly steps: List<Step>,
+}
+  // The message mends the scarf, and nothing else does.
+  claim @repeat == stitches_of(@message) and is_mending(@puzzle, @repeat)
+  claim every other: List<Stitch> {
+    if is_mending(@puzzle, other) { other == @repeat }
+  }
+
+  // The solver gets there, and its hardest deduction is the grade's.
+  claim solve(@puzzle) is some(solution) and solution.hardest == @grade.needs
+
+// Returns none unless this is a fair puzzle for that message, at that grade.
+pub fn Scarf.checked(take puzzle: Puzzle, message: Message, grade: Grade) -> Scarf? {
+  repeat = stitches_of(message)
+  if not puzzle.is_mended_by(repeat) { return none }
+  solution = try solve(puzzle)
+  if solution.hardest != grade.needs { return none }
+  Scarf { puzzle, grade, message, repeat, steps: solution.steps }
+}
