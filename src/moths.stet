@@ -7,6 +7,7 @@ import ./stitch { Stitch }
 pub type Fabric {
   pub readonly layout: Layout,
   pub readonly marks: List<Mark>,
+  face: List<Stitch>,    // what showed in each cell before the moths came
   slots: List<Size>,     // for each cell, which stitch of the repeat it holds
   survivors: List<Int>,  // for each slot, how many of its cells can still be seen
 }
@@ -15,8 +16,8 @@ pub fn Fabric.new(take layout: Layout, repeat: [Stitch]) -> Fabric {
   slots = List.filled_by(layout.size(), cell => layout.slot_of(cell, repeat.size))
   var survivors = List.filled(repeat.size, 0)
   for slot in slots { survivors[slot] += 1 }
-  marks = layout.knit(repeat).map(stitch => Mark.whole(stitch))
-  Fabric { layout, marks, slots, survivors }
+  face = layout.knit(repeat)
+  Fabric { layout, marks: face.map(stitch => Mark.whole(stitch)), face, slots, survivors }
 }
 
 fn Fabric.set(edit self, cell: Size, mark: Mark) {
@@ -47,9 +48,13 @@ pub fn Fabric.is_in_one_piece(self) -> Bool {
   is_reached.count(reached => reached) + @eaten_count() == @marks.size
 }
 
-// Eats a stitch, unless it's the last copy or it holds part of the scarf on.
+fn Fabric.is_loose_daisy(self, cell: Size) -> Bool {
+  @marks[cell] is :daisy(_) and @layout.around(cell).count(other => @marks[other] is :whole(_)) <= 4
+}
+
+// Eats a stitch, unless it's the last copy, or it holds a daisy or a part of the scarf on.
 fn Fabric.nibble(edit self, cell: Size) {
-  if not @is_spare(cell) { return }
+  if not @is_spare(cell) or @layout.around(cell).any(other => @is_loose_daisy(other)) { return }
   before = @marks[cell]
   @set(cell, :eaten)
   if not @is_in_one_piece() { @set(cell, before) }
@@ -92,3 +97,33 @@ pub fn Fabric.eat_holes(edit self, percent: Int, edit rng: Rng) {
     @bite(@fresh_spot(edit rng), rng.between(6, 18), edit rng)
   }
 }
+
+// Eats every copy of a few neighboring stitches, so that only daisies can give them back.
+pub fn Fabric.lose_patch(edit self, size: Size, edit rng: Rng) {
+  var cell = @fresh_spot(edit rng)
+  for _ in 0..size {
+    for other, slot in copy @slots {
+      if slot == @slots[cell] { @set(other, :eaten) }
+    }
+
+    cell = rng.choice(@layout.beside(cell).filter(other => @marks[other] is :whole(_))) else return
+  }
+}
+
+// Whether a daisy here would be clear to read, and would say something about a lost stitch.
+pub fn Fabric.suits_daisy(self, cell: Size) -> Bool {
+  neighbors = @layout.around(cell)
+  lost = neighbors.map(other => @slots[other]).filter(slot => @survivors[slot] == 0)
+  @is_spare(cell)
+    and neighbors.size == 8
+    and neighbors.all(other => @marks[other] is not :daisy(_))
+    and not lost.is_empty()
+    // Two copies of one lost stitch beside a daisy would call for a deduction that no grade has.
+    and Set.of(lost).size == lost.size
+}
+
+pub fn Fabric.sew_daisy(edit self, cell: Size) {
+  @set(cell, :daisy(@layout.around(cell).count(other => @face[other] == :purl)))
+}
+
+pub fn Fabric.unpick_daisy(edit self, cell: Size) { @set(cell, :whole(@face[cell])) }

@@ -6,6 +6,7 @@ import ./stitch { Stitch }
 
 pub table Grade | needs: Deduction {
   easy          | :carry
+  medium        | :count_daisy
 }
 
 pub type Scarf {
