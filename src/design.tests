@@ -17,3 +17,47 @@ test "every daisy is needed" (message: Message, grade: Grade, seed: u32) {
     expect not (solve(without) is some(solution) and Int(solution.hardest) <= Int(grade.needs))
   }
 }
+
+test "the shortest, longest and most repetitive messages work at every grade" {
+  typed = each(
+    "a",
+    "?",
+    "hi",
+    "a a",
+    "ho ho ho",
+    "a a a a a a a a a a a a a a a a a a a a a a a",
+    "?".repeat(45),
+  )
+  var rng = random.new(each(0..3))
+  expect design(read_message(typed), each(Grade.all), edit rng) succeeds
+}
+
+test "harder scarves hide the length, and have a stitch that only survives in a cable" (
+  message: Message,
+  grade: Grade,
+  seed: u32,
+) {
+  var rng = random.new(seed)
+  puzzle = design(message, grade, edit rng).puzzle
+  var in_cables = Set<Size>(), elsewhere = Set<Size>()
+  for cell, mark in puzzle.marks {
+    if mark is not :whole(_) { continue }
+    slot = puzzle.layout.slot_of(cell, 5 * message.size)
+    if puzzle.layout.is_in_cable(cell) { in_cables.add(slot) } else { elsewhere.add(slot) }
+  }
+
+  expect puzzle.hides_length() == (grade is :hard | :expert)
+  expect elsewhere.has_all(in_cables) == (grade is :easy | :medium)
+}
+
+test "the true length may be any of those on offer" {
+  message = read_message("you are a marvel")
+  var rng = random.new(1), places = Set<Int>()
+  for _ in 0..100 {
+    lengths = offered_lengths(message, 5, edit rng)
+    expect lengths.longest - lengths.shortest == 4
+    places.add(message.size - lengths.shortest)
+  }
+
+  expect places == Set.of([0, 1, 2, 3, 4])
+}

@@ -25,6 +25,8 @@ pub fn Layout.column_of(self, cell: Size) -> Size { cell % @width }
 // Whether the knitter works this row from the back. Rows count from 0.
 pub fn is_turned(row: Size) -> Bool { row % 2 == 1 }
 
+pub fn Layout.is_in_cable(self, cell: Size) -> Bool { @cables.any(cable => cable.covers(cell)) }
+
 // Returns the cell where this one's stitch lay before any cable moved it.
 fn Layout.uncrossed(self, cell: Size) -> Size {
   cable = @cables.first_where(each_cable => each_cable.covers(cell)) else return cell

@@ -20,6 +20,13 @@ pub fn Fabric.new(take layout: Layout, repeat: [Stitch]) -> Fabric {
   Fabric { layout, marks: face.map(stitch => Mark.whole(stitch)), face, slots, survivors }
 }
 
+pub fn Fabric.cells(self) -> List<Size> { List.filled_by(@marks.size, cell => cell) }
+
+// Returns the cells that hold the same stitch of the repeat, including this one.
+fn Fabric.copies_of(self, cell: Size) -> List<Size> {
+  @cells().filter(other => @slots[other] == @slots[cell])
+}
+
 fn Fabric.set(edit self, cell: Size, mark: Mark) {
   @survivors[@slots[cell]] += Int(mark is :whole(_)) - Int(@marks[cell] is :whole(_))
   @marks[cell] = mark
@@ -83,7 +90,7 @@ fn Fabric.bite(edit self, center: Size, size: Size, edit rng: Rng) {
 
 // Picks a few cells, and returns the farthest from any hole, so that the holes are spread out.
 fn Fabric.fresh_spot(self, edit rng: Rng) -> Size {
-  holes = List.filled_by(@marks.size, cell => cell).filter(cell => @marks[cell] is :eaten)
+  holes = @cells().filter(cell => @marks[cell] is :eaten)
   spots: List<Size> = List.filled_by(12, _ => rng.below(@marks.size))
   spots.max_by(spot => holes.map(hole => @spacing(spot, hole)).min() else 0)
     else panic("there are spots to choose from")
@@ -102,11 +109,17 @@ pub fn Fabric.eat_holes(edit self, percent: Int, edit rng: Rng) {
 pub fn Fabric.lose_patch(edit self, size: Size, edit rng: Rng) {
   var cell = @fresh_spot(edit rng)
   for _ in 0..size {
-    for other, slot in copy @slots {
-      if slot == @slots[cell] { @set(other, :eaten) }
-    }
-
+    for other in @copies_of(cell) { @set(other, :eaten) }
     cell = rng.choice(@layout.beside(cell).filter(other => @marks[other] is :whole(_))) else return
+  }
+}
+
+// Eats every other copy of a stitch in a cable, so that the solver has to uncross it.
+pub fn Fabric.strand_in_cable(edit self, edit rng: Rng) {
+  in_cables = @cells().filter(cell => @layout.is_in_cable(cell) and @marks[cell] is :whole(_))
+  kept = rng.choice(in_cables) else return
+  for cell in @copies_of(kept) {
+    if cell != kept { @set(cell, :eaten) }
   }
 }
 
@@ -115,11 +128,18 @@ pub fn Fabric.suits_daisy(self, cell: Size) -> Bool {
   neighbors = @layout.around(cell)
   lost = neighbors.map(other => @slots[other]).filter(slot => @survivors[slot] == 0)
   @is_spare(cell)
+    and not @layout.is_in_cable(cell)
     and neighbors.size == 8
     and neighbors.all(other => @marks[other] is not :daisy(_))
     and not lost.is_empty()
     // Two copies of one lost stitch beside a daisy would call for a deduction that no grade has.
     and Set.of(lost).size == lost.size
+}
+
+// Whether the lost stitches around this daisy all show the same, so that its count settles them.
+pub fn Fabric.is_giveaway(self, cell: Size) -> Bool {
+  lost = @layout.around(cell).filter(other => @survivors[@slots[other]] == 0)
+  lost.all(other => @face[other] == @face[lost[0]])
 }
 
 pub fn Fabric.sew_daisy(edit self, cell: Size) {

@@ -12,11 +12,18 @@ pub const alphabet = " ABCDEFGHIJKLMNOPQRSTUVWXYZ.,'!?"
 // This is what fits on a page, in stitches that are large enough for a pencil.
 pub const max_characters = 45
 
+// A very short message is padded with spaces. Otherwise its repeat could fit exactly into two rows,
+// and every daisy would have the same stitches above it as below.
+pub const min_letters = 5
+
+const space = 0
+
 // A position in the alphabet.
 pub type Letter = Int where 0 <= it < 32
 
 // One repeat of a message: its characters, and then a space to part it from the next repeat.
-pub type Message = List<Letter> where 2 <= it.size <= max_characters + 1
+pub type Message = List<Letter>
+  where min_letters <= it.size <= max_characters + 1 and it[0] != space and it[it.size - 1] == space
 
 pub type MessageError = blank | too_long(Int) | not_in_sampler(Char)
 
@@ -39,11 +46,12 @@ pub fn read_message(typed: Str) -> Message {
   var letters = List<Letter>()
   for word in unicode.words(typed) {
     for character in word.chars { letters.push(letter_for(character)) }
-    letters.push(letter_for(' '))
+    letters.push(space)
   }
 
   if letters.is_empty() { fail MessageError.blank }
   if letters.size - 1 > max_characters { fail MessageError.too_long(letters.size - 1) }
+  letters.grow_to(min_letters, space)
   letters
 }
 

@@ -6,7 +6,7 @@ test tidied {
   "Be kind."                 => "BE KIND. "
   "  you’re \t so\nloved!  " => "YOU'RE SO LOVED! "
   "tea,\u{a0}dear?"          => "TEA, DEAR? "
-  "a"                        => "A "
+  "a"                        => "A    "
 }
 
 test "a message that can't be knitted is refused" {

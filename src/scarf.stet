@@ -7,6 +7,8 @@ import ./stitch { Stitch }
 pub table Grade | needs: Deduction {
   easy          | :carry
   medium        | :count_daisy
+  hard          | :find_length
+  expert        | :compare_daisies
 }
 
 pub type Scarf {

@@ -1,16 +1,19 @@
 import ./helpers { sketch }
 import ./sampler { read_message }
 
-fn is_accepted(rows: [Str], typed: Str) -> Bool {
-  Scarf.checked(sketch(rows, 2, 2), read_message(typed), :easy) is not none
+// Each row holds a letter, and the scarf says its five letters twice. The second copy lands on the
+// other side of the fabric, so it's backward and reversed.
+fn is_accepted(first_rows: [Str], typed: Str) -> Bool {
+  rows: List<Str> = ["ppppp", "kkkkk", "ppppp", "kkkkk", "p.ppk", "kkkkk", "ppppp", "kkkkk"]
+  Scarf.checked(sketch(rows + first_rows, 5, 5), read_message(typed), :easy) is not none
 }
 
-test is_accepted {
-  ["ppppp", "p.kk.", ".pp..", "pkkkk"], "a"  => true
-  ["ppppp", "p.kk.", ".pp..", "pkkkk"], "b"  => false  // It spells something else.
-  ["ppppp", "p.kk.", ".pp..", "pkkkk"], "aa" => false  // The length is wrong.
-  ["ppppp", "p.kk.", ".pp..", "p.kkk"], "a"  => false  // It has two mendings.
-  ["ppppp", "p.kk.", ".p3..", "pkkkk"], "a"  => false  // The daisy is wrong.
-  ["ppppp", "p.kk.", ".p2..", "pkkkk"], "a"  => true
-  ["ppppp", "p.kk.", ".p2..", "p.kkk"], "a"  => false  // It needs the daisy, so it isn't easy.
+test "only a fair puzzle for the message and the grade is accepted" {
+  expect is_accepted([".pp..", "pkkkk"], "a")
+  expect not is_accepted([".pp..", "pkkkk"], "b")      // It spells something else.
+  expect not is_accepted([".pp..", "pkkkk"], "a a a")  // The length is wrong.
+  expect not is_accepted([".pp..", "pkk.k"], "a")      // It has two mendings.
+  expect not is_accepted([".p3..", "pkkkk"], "a")      // The daisy is wrong.
+  expect is_accepted([".p2..", "pkkkk"], "a")
+  expect not is_accepted([".p2..", "pkk.k"], "a")  // It needs the daisy, so it isn't easy.
 }
