@@ -1,0 +1,144 @@
+// Checks finished scarves against a slow model of the puzzle. The model is written from the
+// instructions on the sheet, and calls nothing from the knitting or the solver.
+import random
+import ./design { design }
+import ./knitting { Layout }
+import ./puzzle { Puzzle }
+import ./sampler { Message }
+import ./scarf { Grade }
+
+// A stitch on the face: its place along the yarn, and whether we see its back.
+data Loop { position: Int, is_reversed: Bool }
+
+// Knits a row at a time, and returns the loops by row and then by column.
+fn loops_of(layout: Layout) -> List<Loop> {
+  var loops = List<Loop>(), position = 0, is_reversed = false
+  for _ in 0..layout.rows {
+    var row = List<Loop>()
+    for _ in 0..layout.width {
+      row.insert(if is_reversed { row.size } else { 0 }, Loop { position, is_reversed })
+      position += 1
+    }
+
+    loops.append(row)
+    is_reversed = not is_reversed
+  }
+
+  for cable in layout.cables {
+    for cell in cable.first_cell..cable.first_cell + cable.group_size {
+      loops.swap(cell, cell + cable.group_size)
+    }
+  }
+
+  loops
+}
+
+// Returns whether each stitch of the repeat is a purl, or none if the survivors disagree.
+fn gather(puzzle: Puzzle, letters: Int) -> List<Bool?>? {
+  var purls: List<Bool?> = List.filled(5 * letters, none)
+  for cell, each_loop in loops_of(puzzle.layout) {
+    :whole(stitch) = puzzle.marks[cell] else continue
+    is_purl = (stitch == :purl) != each_loop.is_reversed
+    if purls[each_loop.position % purls.size] == (not is_purl) { return none }
+    purls[each_loop.position % purls.size] = is_purl
+  }
+
+  purls
+}
+
+data Daisy { around: List<Loop>, purls: Int }
+
+fn daisies_of(puzzle: Puzzle) -> List<Daisy> {
+  loops = loops_of(puzzle.layout)
+  width = puzzle.layout.width
+  var daisies = List<Daisy>()
+  for cell, mark in puzzle.marks {
+    :daisy(purls) = mark else continue
+    offsets = [-width - 1, -width, -width + 1, -1, 1, width - 1, width, width + 1]
+    daisies.push(Daisy { around: offsets.map(offset => loops[cell + offset]), purls })
+  }
+
+  daisies
+}
+
+// Tries both stitches in every gap around these daisies, and returns each way that suits them all.
+fn fillings(purls: [Bool?], daisies: [Daisy]) -> List<List<Bool?>> {
+  var ways: List<List<Bool?>> = [copy purls]
+  for daisy in daisies {
+    for each_loop in daisy.around {
+      slot = each_loop.position % purls.size
+      var longer = List<List<Bool?>>()
+      for way in ways {
+        for is_purl in [false, true] {
+          if way[slot] == (not is_purl) { continue }
+          longer.push(copy way)
+          longer[longer.size - 1][slot] = is_purl
+        }
+      }
+
+      ways = longer
+    }
+
+    ways.retain(
+      way => daisy.around.count(it => way[it.position % way.size] != it.is_reversed) == daisy.purls
+    )
+  }
+
+  ways
+}
+
+// Fills in all that can be learned by thinking about one daisy at a time, however cleverly.
+fn after_single_daisies(take purls: List<Bool?>, daisies: [Daisy]) -> List<Bool?> {
+  for _ in daisies {
+    for daisy in daisies {
+      ways = fillings(purls, [daisy])
+      for slot in 0..purls.size {
+        if ways.all(way => way[slot] == ways[0][slot]) { purls[slot] = ways[0][slot] }
+      }
+    }
+  }
+
+  purls
+}
+
+test "trying every stitch finds one mending, which spells the message" (
+  message: Message,
+  grade: Grade,
+  seed: u32,
+) {
+  var rng = random.new(seed), mendings = List<List<Bool?>>()
+  puzzle = design(message, grade, edit rng).puzzle
+  for letters in puzzle.shortest..=puzzle.longest {
+    if gather(puzzle, letters) is some(purls) { mendings += fillings(purls, daisies_of(puzzle)) }
+  }
+
+  expect mendings.size == 1 and not mendings[0].has(none)
+  expect message.size * 5 == mendings[0].size
+  for at, letter in message {
+    var value = 0
+    for is_purl in mendings[0][5 * at..5 * at + 5] { value = 2 * value + Int(is_purl == true) }
+    expect value == letter
+  }
+}
+
+test "a scarf can't be mended by the deductions of a lower grade" (
+  message: Message,
+  grade: Grade,
+  seed: u32,
+) {
+  var rng = random.new(seed)
+  puzzle = design(message, grade, edit rng).puzzle
+  carried = gather(puzzle, message.size) else panic("the true length fits")
+  counted = after_single_daisies(carried, daisies_of(puzzle))
+  needed: Grade = if counted.has(none) {
+    :expert
+  } else if puzzle.shortest < puzzle.longest {
+    :hard
+  } else if carried.has(none) {
+    :medium
+  } else {
+    :easy
+  }
+
+  expect needed == grade
+}
