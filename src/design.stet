@@ -85,10 +85,10 @@ data Recipe {
 }
 
 table recipe_for(grade: Grade) -> Recipe {
-  :easy   => Recipe { eaten_percent: 30 }
-  :medium => Recipe { eaten_percent: 32, lost_patches: 3, patch_size: 2 }
-  :hard   => Recipe { eaten_percent: 34, lost_patches: 4, patch_size: 2, hides_length: true, cable_group: 2 }
-  :expert => Recipe { eaten_percent: 36, lost_patches: 4, patch_size: 3, hides_length: true, cable_group: 3 }
+  :easy   => Recipe { eaten_percent: 27 }
+  :medium => Recipe { eaten_percent: 28, lost_patches: 3, patch_size: 2 }
+  :hard   => Recipe { eaten_percent: 29, lost_patches: 4, patch_size: 2, hides_length: true, cable_group: 2 }
+  :expert => Recipe { eaten_percent: 30, lost_patches: 4, patch_size: 3, hides_length: true, cable_group: 3 }
 }
 
 fn propose(message: Message, lengths: Lengths, grade: Grade, edit rng: Rng) -> Puzzle? {

@@ -85,6 +85,8 @@ pub fn Layout.around(self, cell: Size) -> List<Size> {
   cells
 }
 
+pub fn Layout.is_on_edge(self, cell: Size) -> Bool { @around(cell).size < 8 }
+
 pub fn Layout.purls_around(self, repeat: [Stitch], cell: Size) -> Size {
   require repeat.size > 0
 

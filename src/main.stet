@@ -1,14 +1,24 @@
 import cli
 import io
+import random
 import system
+import ./design
+import ./puzzle_sheet
 import ./sampler { MessageError }
+import ./scarf { Grade }
+import ./thread { Yarn }
 
-// Spells a message in knits and purls.
+// Prints a puzzle as an SVG sheet: a moth-eaten scarf with a message knitted into it.
 data Options {
-  message: Text,  // the message to knit in
+  message: Text,            // the message to knit in
+  grade: Grade = :easy,     // how hard the puzzle is
+  seed: Size,               // the scarf's number: the same one gives the same scarf
+  yarn: Yarn = :cranberry,  // the colors
 }
 
-Options is cli.Cli { message as "-m --message TEXT" }
+Options is cli.Cli {
+  message as "-m --message TEXT", grade as "-g --grade", seed as "-s --seed", yarn as "-y --yarn"
+}
 
 fn explain(problem: MessageError) -> Text {
   match problem {
@@ -27,6 +37,14 @@ fn report(exit_code: u8, problem: Str) -> u8 {
 fn main() -> u8 {
   options = cli.read<Options>("moths") catch e { return cli.report(e) }
   message = sampler.read_message(options.message) catch e { return report(2, explain(e)) }
-  Console.print(sampler.stitches_of(message).map(stitch => stitch.name).join(" "))
+  var rng = random.new(options.seed)
+  scarf = design.design(message, options.grade, edit rng) catch _ {
+    return report(1, "no {options.grade} scarf was found for this message, so try another seed")
+  }
+
+  io.write_stdout(puzzle_sheet.draw(scarf.puzzle, options.yarn, options.seed)) catch e {
+    return report(3, "{e}")
+  }
+
   0
 }

@@ -9,10 +9,10 @@ fn refusal(problem: Str) -> CommandResult {
 
 test "a message that can't be knitted is refused, with the reason" with scenarios {
   with_tool(() => {
-    expect run_command("--message=") == refusal("the message is blank")
-    expect run_command("-m 4u")
+    expect run_command("-s 1 --message=") == refusal("the message is blank")
+    expect run_command("-s 1 -m 4u")
       == refusal("the sampler has no 4, only A to Z, spaces and . , ' ! ?")
-    expect run_command("-m {"o".repeat(46)}")
+    expect run_command("-s 1 -m {"o".repeat(46)}")
       == refusal("the message has 46 characters, and a scarf holds 45")
   })
 }

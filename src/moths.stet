@@ -61,6 +61,8 @@ fn Fabric.is_loose_daisy(self, cell: Size) -> Bool {
 
 // Eats a stitch, unless it's the last copy, or it holds a daisy or a part of the scarf on.
 fn Fabric.nibble(edit self, cell: Size) {
+  // The scarf keeps its shape better if its edges and cables are mostly left alone.
+  if @layout.is_on_edge(cell) or @layout.is_in_cable(cell) { return }
   if not @is_spare(cell) or @layout.around(cell).any(other => @is_loose_daisy(other)) { return }
   before = @marks[cell]
   @set(cell, :eaten)
@@ -91,7 +93,10 @@ fn Fabric.bite(edit self, center: Size, size: Size, edit rng: Rng) {
 // Picks a few cells, and returns the farthest from any hole, so that the holes are spread out.
 fn Fabric.fresh_spot(self, edit rng: Rng) -> Size {
   holes = @cells().filter(cell => @marks[cell] is :eaten)
-  spots: List<Size> = List.filled_by(12, _ => rng.below(@marks.size))
+  spots = rng.sample(
+    @cells().filter(cell => not @layout.is_on_edge(cell) and not @layout.is_in_cable(cell)),
+    8,
+  )
   spots.max_by(spot => holes.map(hole => @spacing(spot, hole)).min() else 0)
     else panic("there are spots to choose from")
 }
@@ -129,7 +134,7 @@ pub fn Fabric.suits_daisy(self, cell: Size) -> Bool {
   lost = neighbors.map(other => @slots[other]).filter(slot => @survivors[slot] == 0)
   @is_spare(cell)
     and not @layout.is_in_cable(cell)
-    and neighbors.size == 8
+    and not @layout.is_on_edge(cell)
     and neighbors.all(other => @marks[other] is not :daisy(_))
     and not lost.is_empty()
     // Two copies of one lost stitch beside a daisy would call for a deduction that no grade has.

@@ -3,4 +3,5 @@
 set -eu
 
 "$PROGRAM" --help | grep -q usage
-[ "$("$PROGRAM" -m a)" = "knit knit knit knit purl knit knit knit knit knit" ]
+"$PROGRAM" -m 'hello there' -s 1 > puzzle.svg
+grep -q '</svg>' puzzle.svg
