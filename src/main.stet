@@ -3,6 +3,8 @@ import io
 import random
 import system
 import ./design
+import ./embroidery { Border }
+import ./page { Edition }
 import ./puzzle_sheet
 import ./sampler { MessageError }
 import ./scarf { Grade }
@@ -42,9 +44,9 @@ fn main() -> u8 {
     return report(1, "no {options.grade} scarf was found for this message, so try another seed")
   }
 
-  io.write_stdout(puzzle_sheet.draw(scarf.puzzle, options.yarn, options.seed)) catch e {
-    return report(3, "{e}")
-  }
+  border = Border.all[options.seed % Border.all.size]
+  edition = Edition { seed: options.seed, grade: options.grade, yarn: options.yarn, border }
+  io.write_stdout(puzzle_sheet.draw(scarf.puzzle, edition)) catch e { return report(3, "{e}") }
 
   0
 }

@@ -4,11 +4,11 @@ import ./sampler { Message, stitches_of }
 import ./solver { Deduction, Step, solve }
 import ./stitch { Stitch }
 
-pub table Grade | needs: Deduction {
-  easy          | :carry
-  medium        | :count_daisy
-  hard          | :find_length
-  expert        | :compare_daisies
+pub table Grade | title: Str | needs: Deduction {
+  easy          | "Easy"     | :carry
+  medium        | "Medium"   | :count_daisy
+  hard          | "Hard"     | :find_length
+  expert        | "Expert"   | :compare_daisies
 }
 
 pub type Scarf {
