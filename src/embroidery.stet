@@ -53,12 +53,12 @@ fn tile(style: Border, yarn: Yarn) -> Html {
     :hearts => Html.join([
       crosses(
         [" xx xx ", "xxxxxxx", "xxxxxxx", " xxxxx ", "  xxx  ", "   x   "],
-        21,
+        3,
         -33,
         11,
         yarn.dark,
       ),
-      crosses([" x ", "x x", " x "], -16, -16, 11, yarn.leaf),
+      crosses([" x ", "x x", " x "], 84, -16, 11, yarn.leaf),
     ])
     :stars => Html.join([
       crosses(

@@ -31,3 +31,40 @@ pub fn sheet(edition: Edition, remark: Str, parts: [Html]) -> Text {
     """
   svg.xml()
 }
+
+pub fn heading(words: Str, x: Int, y: Int, yarn: Yarn) -> Html {
+  """
+    <text x="{x}" y="{y}" font-size="38" font-weight="bold" font-style="italic" fill="{yarn.dark}">{words}</text>
+
+    """
+}
+
+// Sets paragraphs in a column. `y` is the first line's baseline.
+pub fn prose(paragraphs: [Text], x: Int, y: Int, column_width: Int, font_size: Int) -> Html {
+  // SVG can't wrap text, so this goes by the average letter of the widest font that we name.
+  max_characters = column_width * 100 / (font_size * 47)
+  var lines = List<Html>(), baseline = y
+  for paragraph in paragraphs {
+    for line in wrap(paragraph, max_characters) {
+      lines.push("<text x=\"{x}\" y=\"{baseline}\">{line}</text>\n")
+      baseline += font_size * 6 / 5
+    }
+
+    baseline += font_size / 2
+  }
+
+  "<g font-size=\"{font_size}\">\n{lines}</g>\n"
+}
+
+fn wrap(paragraph: Str, max_characters: Int) -> List<Text> {
+  var lines = List<Text>()
+  for word in paragraph.words() {
+    if lines.last() is some(line) and line.char_count() + 1 + word.char_count() <= max_characters {
+      lines[lines.size - 1] += " {word}"
+    } else {
+      lines.push(word)
+    }
+  }
+
+  lines
+}

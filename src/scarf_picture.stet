@@ -201,18 +201,25 @@ fn ends(layout: Layout, yarn: Yarn, edit rng: Rng) -> Html {
   Html.join(parts)
 }
 
-// Each row is numbered where it starts, with an arrow that's hollow if the row is turned.
+// Each row is numbered where it starts.
 fn row_numbers(layout: Layout, yarn: Yarn) -> Html {
   var parts = List<Html>()
   for row in 0..layout.rows {
     y = top_of(layout, row * layout.width) + 50
     (tip, outward) = if is_turned(row) { (-38, -1) } else { (fabric_width(layout) + 38, 1) }
-    fill = if is_turned(row) { "#fff" } else { yarn.ink }
     parts.push("""
-      <path d="M{tip} {y}l{outward * 32} -19v38z" fill="{fill}" stroke="{yarn.ink}" stroke-width="5" stroke-linejoin="round"/><text x="{tip + outward * 70}" y="{y + 17}" font-size="50" text-anchor="middle">{row + 1}</text>
+      {arrow(row, tip, y, yarn)}<text x="{tip + outward * 70}" y="{y + 17}" font-size="50" text-anchor="middle">{row + 1}</text>
 
       """)
   }
 
   Html.join(parts)
+}
+
+// Points the way that the yarn runs along a row. It's hollow if the row is turned.
+pub fn arrow(row: Size, tip: Int, y: Int, yarn: Yarn) -> Html {
+  (back, fill) = if is_turned(row) { (-32, "#fff") } else { (32, yarn.ink) }
+  """
+    <path d="M{tip} {y}l{back} -19v38z" fill="{fill}" stroke="{yarn.ink}" stroke-width="5" stroke-linejoin="round"/>
+    """
 }

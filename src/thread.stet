@@ -32,7 +32,7 @@ pub fn definitions(yarn: Yarn) -> Html {
     <path d="M3 56C1 26 26 17 50 17S99 26 97 56C96 86 74 79 50 79S4 86 3 56Z" fill="{yarn.dark}" stroke="{yarn.ink}" stroke-width="4"/>
     <path d="M19 65Q21 44 32 32M42 64Q44 42 55 30M66 66Q68 47 78 35" fill="none" stroke="{yarn.ground}" stroke-width="4" opacity="0.6"/>
     </g>
-    <rect id="gap" x="9" y="9" width="82" height="82" rx="20" fill="none" stroke="#999" stroke-width="3" stroke-dasharray="1 9" stroke-linecap="round"/>
+    <rect id="gap" x="9" y="9" width="82" height="82" rx="20" fill="none" stroke="#888" stroke-width="4" stroke-dasharray="1 10" stroke-linecap="round"/>
     <g id="daisy" transform="translate(50 50)" stroke="{yarn.ink}" stroke-width="3.5">
     <g fill="#fff">{petals}</g><circle r="33" fill="{yarn.center()}"/>
     </g>
