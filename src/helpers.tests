@@ -38,8 +38,8 @@ pub fn marks_in(picture: Str) -> List<Mark> {
   var drawn = List<(Int, Int, Mark)>()
   for tag in picture.split_text("<use href=\"#") {
     mark: Mark = match tag.cut('"').0 {
-      "knit" => :whole(:knit)
-      "purl" => :whole(:purl)
+      "knit" | "knit-square" => :whole(:knit)
+      "purl" | "purl-square" => :whole(:purl)
       "gap" => :eaten
       "daisy" => :daisy(between(tag, "#000\">", "<").to_int() else panic("a daisy has a count"))
       else => continue

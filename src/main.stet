@@ -2,6 +2,7 @@ import cli
 import io
 import random
 import system
+import ./answer_sheet
 import ./design
 import ./embroidery { Border }
 import ./page { Edition }
@@ -16,11 +17,20 @@ data Options {
   grade: Grade = :easy,     // how hard the puzzle is
   seed: Size,               // the scarf's number: the same one gives the same scarf
   yarn: Yarn = :cranberry,  // the colors
+  out: cli.File?,           // save the puzzle here, and don't print it
+  answer: cli.File?,        // save the answer sheet here
 }
 
 Options is cli.Cli {
-  message as "-m --message TEXT", grade as "-g --grade", seed as "-s --seed", yarn as "-y --yarn"
+  message as "-m --message TEXT",
+  grade as "-g --grade",
+  seed as "-s --seed",
+  yarn as "-y --yarn",
+  out as "-o --out",
+  answer as "-a --answer"
 }
+
+type OneFileForBoth {}
 
 fn explain(problem: MessageError) -> Text {
   match problem {
@@ -32,21 +42,46 @@ fn explain(problem: MessageError) -> Text {
   }
 }
 
+fn save_sheet(path: Path?, svg: Str) { io.save_or_print(path, add => add(svg)) }
+
+fn refuse_same_file(out: Path?, answer: Path?) {
+  if out is some(first) and answer is some(second) and io.is_same_file(first, second) {
+    fail OneFileForBoth {}
+  }
+}
+
+fn run(options: Options) {
+  message = sampler.read_message(options.message)
+  var rng = random.new(options.seed)
+  scarf = design.design(message, options.grade, edit rng)
+  border = Border.all[options.seed % Border.all.size]
+  edition = Edition { seed: options.seed, grade: options.grade, yarn: options.yarn, border }
+
+  out = options.out?.path()
+  answer = options.answer?.path()
+  refuse_same_file(out, answer)
+  save_sheet(out, puzzle_sheet.draw(scarf.puzzle, edition))
+
+  // Two names for a new file can't be seen to be the same until it exists.
+  refuse_same_file(out, answer)
+  if answer is not none { save_sheet(answer, answer_sheet.draw(scarf, edition)) }
+}
+
 fn report(exit_code: u8, problem: Str) -> u8 {
   io.report(exit_code, "moths: {system.unquoted_line(problem)}")
 }
 
 fn main() -> u8 {
   options = cli.read<Options>("moths") catch e { return cli.report(e) }
-  message = sampler.read_message(options.message) catch e { return report(2, explain(e)) }
-  var rng = random.new(options.seed)
-  scarf = design.design(message, options.grade, edit rng) catch _ {
-    return report(1, "no {options.grade} scarf was found for this message, so try another seed")
+  run(options) catch e {
+    return match e {
+      MessageError(problem) => report(2, explain(problem))
+      OneFileForBoth(_) => report(2, "the puzzle and the answer need different files")
+      design.NoScarfFound(_) =>
+        report(1, "no {options.grade} scarf was found for this message, so try another seed")
+      io.Error(reason) => report(3, "{reason}")
+    }
   }
-
-  border = Border.all[options.seed % Border.all.size]
-  edition = Edition { seed: options.seed, grade: options.grade, yarn: options.yarn, border }
-  io.write_stdout(puzzle_sheet.draw(scarf.puzzle, edition)) catch e { return report(3, "{e}") }
 
   0
 }

@@ -1,5 +1,5 @@
 // These tests run the real main on a simulated machine.
-import server/scenarios { CommandResult, run_command }
+import server/scenarios { CommandResult, read_file, run_command, write_file }
 
 fn with_tool(scene: fn()) { scenarios.run(main, autostart: false, scene) }
 
@@ -14,5 +14,39 @@ test "a message that can't be knitted is refused, with the reason" with scenario
       == refusal("the sampler has no 4, only A to Z, spaces and . , ' ! ?")
     expect run_command("-s 1 -m {"o".repeat(46)}")
       == refusal("the message has 46 characters, and a scarf holds 45")
+  })
+}
+
+test "the puzzle is printed or saved, and the answer is only saved when it's asked for"
+    with scenarios {
+  with_tool(() => {
+    printed = run_command("-m hello -s 5")
+    expect printed.exit_code == 0 and printed.stdout.starts_with("<svg ")
+    expect not printed.stdout.contains("HELLO")
+    expect run_command("-m hello -s 5 -o p.svg -a a.svg") == CommandResult {}
+    expect read_file("p.svg") == printed.stdout
+    expect read_file("a.svg") is some(answer) and answer.contains(">HELLO</text>")
+    expect run_command("-m hello -s 5 -a a.svg") == printed
+  })
+}
+
+test "the answer is never saved over the puzzle" with scenarios {
+  with_tool(() => {
+    refused = refusal("the puzzle and the answer need different files")
+    expect run_command("-m hello -s 5 -o new.svg -a ./new.svg") == refused
+    expect read_file("new.svg") is some(saved) and not saved.contains("HELLO")
+
+    write_file("old.svg", "kept")
+    expect run_command("-m hello -s 5 -o old.svg -a old.svg") == refused
+    expect read_file("old.svg") == "kept"
+  })
+}
+
+test "a sheet that can't be saved is reported" with scenarios {
+  with_tool(() => {
+    expect run_command("-m hello -s 5 -o p.svg -a nowhere/a.svg") == CommandResult {
+      exit_code: 3,
+      stderr: "moths: \"nowhere/a.svg\": no such file or folder\n",
+    }
   })
 }

@@ -1,0 +1,69 @@
+import random
+import ./design { design }
+import ./helpers { between, marks_in }
+import ./puzzle { Mark }
+import ./sampler { Message }
+import ./scarf { Grade }
+import ./stitch { Stitch }
+
+data Knitted { yarn: List<Stitch>, face: List<Stitch> }
+
+// Follows the written rows as a knitter would, with no help from the code that wrote them.
+fn knit_by_hand(rows: [Str]) -> Knitted {
+  var yarn = List<Stitch>(), face = List<Stitch>(), is_right_side = true
+  for row in rows {
+    var needle = List<Stitch>(), held = List<Stitch>(), cable_start = 0
+    for word in row.replace("[", "[ ").replace("]", " ]").words() {
+      match word {
+        "[" => cable_start = needle.size
+        "/" => held = needle.split_off(cable_start)
+        "]" => needle.extend(held)
+        else => {
+          count = word[1..].to_int() else panic("a run of stitches has a count")
+          stitch: Stitch = if word[0] == 'k' { :knit } else { :purl }
+          needle.grow_by(count, stitch)
+          yarn.grow_by(count, stitch)
+        }
+      }
+    }
+
+    // The first stitch worked is on the knitter's right, and the back of a knit is a purl.
+    face += if is_right_side {
+      needle.reversed()
+    } else {
+      needle.map(stitch => if stitch == :knit { Stitch.purl } else { Stitch.knit })
+    }
+
+    is_right_side = not is_right_side
+  }
+
+  Knitted { yarn, face }
+}
+
+fn sheet_of(scarf: Scarf) -> Text {
+  draw(scarf, Edition { seed: 1, grade: scarf.grade, yarn: :moss, border: :vine })
+}
+
+test "knitting the written rows gives the chart, the puzzle's stitches and the message" (
+  message: Message,
+  grade: Grade,
+  seed: u32,
+) {
+  var rng = random.new(seed)
+  scarf = design(message, grade, edit rng)
+  sheet = sheet_of(scarf)
+  rows = sheet.split_text("<text class=\"row\"").list()[1..].map(tag => between(tag, ">", "<"))
+  knitted = knit_by_hand(rows)
+
+  charted = marks_in(between(sheet, "<g id=\"chart\"", "</svg>"))
+  expect charted == knitted.face.map(stitch => Mark.whole(stitch))
+  expect charted.size == scarf.puzzle.marks.size
+  for cell, mark in scarf.puzzle.marks {
+    if mark is :whole(_) { expect charted[cell] == mark }
+  }
+
+  for at, stitches in knitted.yarn.chunks(5).list() {
+    digits = stitches.map(stitch => if stitch == :purl { "1" } else { "0" }).join("")
+    expect digits.parse_digits(2) == message[at % message.size]
+  }
+}
