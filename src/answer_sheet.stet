@@ -4,6 +4,7 @@ import ./knitting { Layout, is_turned }
 import ./page { Edition }
 import ./sampler { stitches_per_letter }
 import ./scarf { Scarf }
+import ./solver { Step }
 import ./thread { Yarn, stitch_size }
 import ./written_rows { written_row }
 
@@ -16,12 +17,15 @@ pub fn draw(scarf: Scarf, edition: Edition) -> Text {
   yarn = edition.yarn
   cell_size = min(880 / layout.width, 1410 / layout.rows)
   chart_left = page.left + 45
+  second_column = page.right - notes_width
   parts: List<Html> = [
     banner(sampler.text_of(scarf.message).trim(), yarn),
     chart(scarf, chart_left, cell_size, yarn),
     rows_in_words(scarf, chart_left + layout.width * cell_size + 65, cell_size, yarn),
     page.heading("To knit it", page.left, notes_top, yarn),
     page.prose(knitting_notes(layout), page.left, notes_top + 48, notes_width, 28),
+    page.heading("How it was mended", second_column, notes_top, yarn),
+    page.prose(reasoning(scarf), second_column, notes_top + 48, notes_width, 26),
   ]
   page.sheet(edition, "the answer", parts)
 }
@@ -124,4 +128,29 @@ fn knitting_notes(layout: Layout) -> List<Text> {
 
   notes.push("Shaded squares were eaten, or lay under a daisy. Work them like any other.")
   notes
+}
+
+// For a solver who's stuck: each deduction, in an order that works.
+fn reasoning(scarf: Scarf) -> List<Text> {
+  length = "The repeat has {scarf.message.size} letters"
+  if scarf.steps.is_empty() {
+    return ["{length}, and each of its stitches survives somewhere."]
+  }
+
+  var lines: List<Text> = [
+    "{length}. Carry the surviving stitches, and the daisies give the rest. Columns count from the left, and 4.2 means the second stitch of the fourth letter.",
+  ]
+  for step in scarf.steps { lines.push(explain(scarf.puzzle.layout, step)) }
+  lines
+}
+
+fn explain(layout: Layout, step: Step) -> Text {
+  daisies =
+    step.daisies.map(cell => "row {layout.row_of(cell) + 1}, column {layout.column_of(cell) + 1}")
+  found = step.found
+    .sorted_by(term => term.slot)
+    .map(
+      term => "{term.slot / stitches_per_letter + 1}.{term.slot % stitches_per_letter + 1} is a {term.stitch}"
+    )
+  "At {daisies.join(" and ")}: {found.join(", ")}."
 }

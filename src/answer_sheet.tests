@@ -5,6 +5,7 @@ import ./puzzle { Mark }
 import ./sampler { Message }
 import ./scarf { Grade }
 import ./stitch { Stitch }
+import ./tally { Term }
 
 data Knitted { yarn: List<Stitch>, face: List<Stitch> }
 
@@ -66,4 +67,18 @@ test "knitting the written rows gives the chart, the puzzle's stitches and the m
     digits = stitches.map(stitch => if stitch == :purl { "1" } else { "0" }).join("")
     expect digits.parse_digits(2) == message[at % message.size]
   }
+}
+
+test "a step names its daisies by row and column, and its stitches by letter" {
+  found: List<Term> = [Term { slot: 16, stitch: :purl }, Term { slot: 4, stitch: :knit }]
+  expect explain(Layout { width: 10, rows: 22 }, Step { daisies: [11, 57], found })
+    == "At row 2, column 2 and row 6, column 8: 1.5 is a knit, 4.2 is a purl."
+}
+
+test "the reasoning stays inside the border" (message: Message, seed: u32) {
+  var rng = random.new(seed)
+  sheet = sheet_of(design(message, :expert, edit rng))
+  last_line = sheet.split_text("<text ").last() else panic("the sheet has text")
+  expect last_line.contains("purl.<") or last_line.contains("knit.<")
+  expect between(last_line, " y=\"", "\"").to_int() is some(y) and y <= page.bottom
 }
