@@ -8,17 +8,18 @@ import ./embroidery { Border }
 import ./page { Edition }
 import ./puzzle_sheet
 import ./sampler { MessageError }
+import ./sayings
 import ./scarf { Grade }
 import ./thread { Yarn }
 
 // Prints a puzzle as an SVG sheet: a moth-eaten scarf with a message knitted into it.
 data Options {
-  message: Text,            // the message to knit in
-  grade: Grade = :easy,     // how hard the puzzle is
-  seed: Size,               // the scarf's number: the same one gives the same scarf
-  yarn: Yarn = :cranberry,  // the colors
-  out: cli.File?,           // save the puzzle here, and don't print it
-  answer: cli.File?,        // save the answer sheet here
+  message: Text?,        // your own message, in place of a saying
+  grade: Grade = :easy,  // how hard the puzzle is
+  seed: Size?,           // the scarf's number, which is random if you leave it out
+  yarn: Yarn?,           // the colors, where charcoal is black and white
+  out: cli.File?,        // save the puzzle here, and don't print it
+  answer: cli.File?,     // save the answer sheet here
 }
 
 Options is cli.Cli {
@@ -30,7 +31,17 @@ Options is cli.Cli {
   answer as "-a --answer"
 }
 
+// A random seed is short enough to copy from a printed sheet.
+const random_seeds = 1_000_000
+
 type OneFileForBoth {}
+
+fn edition_for(seed: Size, grade: Grade, yarn: Yarn?) -> Edition {
+  var rng = random.new(seed)
+  colors = Yarn.all.filter(each_yarn => each_yarn != :charcoal)
+  border = Border.all[rng.below(Border.all.size)]
+  Edition { seed, grade, border, yarn: yarn else colors[rng.below(colors.size)] }
+}
 
 fn explain(problem: MessageError) -> Text {
   match problem {
@@ -51,11 +62,18 @@ fn refuse_same_file(out: Path?, answer: Path?) {
 }
 
 fn run(options: Options) {
-  message = sampler.read_message(options.message)
-  var rng = random.new(options.seed)
+  seed = options.seed else Random.below(random_seeds)
+  edition = edition_for(seed, options.grade, options.yarn)
+
+  // Each grade has its own stream, so that one scarf doesn't spoil another with the same number.
+  var rng = random.stream(seed, Int(options.grade))
+  message = if options.message is some(typed) {
+    sampler.read_message(typed)
+  } else {
+    sayings.choose(options.grade, edit rng)
+  }
+
   scarf = design.design(message, options.grade, edit rng)
-  border = Border.all[options.seed % Border.all.size]
-  edition = Edition { seed: options.seed, grade: options.grade, yarn: options.yarn, border }
 
   out = options.out?.path()
   answer = options.answer?.path()

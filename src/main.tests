@@ -1,5 +1,6 @@
 // These tests run the real main on a simulated machine.
 import server/scenarios { CommandResult, read_file, run_command, write_file }
+import ./helpers { between, marks_in }
 
 fn with_tool(scene: fn()) { scenarios.run(main, autostart: false, scene) }
 
@@ -9,10 +10,10 @@ fn refusal(problem: Str) -> CommandResult {
 
 test "a message that can't be knitted is refused, with the reason" with scenarios {
   with_tool(() => {
-    expect run_command("-s 1 --message=") == refusal("the message is blank")
-    expect run_command("-s 1 -m 4u")
+    expect run_command("--message=") == refusal("the message is blank")
+    expect run_command("-m 4u")
       == refusal("the sampler has no 4, only A to Z, spaces and . , ' ! ?")
-    expect run_command("-s 1 -m {"o".repeat(46)}")
+    expect run_command("-m {"o".repeat(46)}")
       == refusal("the message has 46 characters, and a scarf holds 45")
   })
 }
@@ -48,5 +49,25 @@ test "a sheet that can't be saved is reported" with scenarios {
       exit_code: 3,
       stderr: "moths: \"nowhere/a.svg\": no such file or folder\n",
     }
+  })
+}
+
+test "the number on a sheet brings back the same scarf, in any yarn" with scenarios {
+  with_tool(() => {
+    first = run_command("-g hard").stdout
+    number = between(first, "Scarf no. ", " ")
+    expect run_command("-g hard -s {number}").stdout == first
+    expect marks_in(run_command("-g hard -s {number} -y charcoal").stdout) == marks_in(first)
+  })
+}
+
+// If this fails, people can no longer print the answers to scarves that they already have.
+test "a seed gives the scarf that it always has" with scenarios {
+  with_tool(() => {
+    expect run_command("-g expert -s 7 -o p.svg -a a.svg") == CommandResult {}
+    answer = read_file("a.svg") else panic("the answer was saved")
+    expect between(between(answer, "id=\"message\"", "/text>"), ">", "<")
+      == "I MADE IT LONG ENOUGH FOR TWO."
+    expect between(answer, ">At ", ":") == "row 27, column 9"
   })
 }

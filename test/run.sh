@@ -1,7 +1,25 @@
 #!/bin/sh
-# Runs the built program, $PROGRAM, in an empty folder.
+# Runs the built program, $PROGRAM, in an empty folder: each grade, with a saying and with the
+# longest message. Every sheet has to be well-formed XML, or a browser would show none of it.
 set -eu
 
-"$PROGRAM" --help | grep -q usage
-"$PROGRAM" -m 'hello there' -s 1 > puzzle.svg
-grep -q '</svg>' puzzle.svg
+longest="Happy birthday Grandma, you're a star! Love J"
+for grade in easy medium hard expert; do
+  "$PROGRAM" --grade $grade --seed 1 --answer saying-$grade-answer.svg > saying-$grade.svg
+  "$PROGRAM" --grade $grade --seed 72057594037927936 --message "$longest" \
+    --out longest-$grade.svg --answer longest-$grade-answer.svg
+  grep -q 'HAPPY BIRTHDAY GRANDMA' longest-$grade-answer.svg
+done
+
+python3 -c '
+import sys, xml.etree.ElementTree as tree
+assert len(sys.argv) == 17
+for name in sys.argv[1:]:
+    assert tree.parse(name).getroot().tag == "{http://www.w3.org/2000/svg}svg", name
+' *.svg
+
+code=0
+"$PROGRAM" --message "${longest}o" > out 2> err || code=$?
+[ $code = 2 ]
+[ ! -s out ]
+grep -q 'a scarf holds 45' err
