@@ -112,7 +112,7 @@ fn loose_ends(puzzle: Puzzle, yarn: Yarn, edit rng: Rng) -> Html {
   for cell, mark in puzzle.marks {
     if mark is not :whole(_) { continue }
     for other in layout.beside(cell) {
-      if puzzle.marks[other] is not :eaten or rng.below(5) < 2 { continue }
+      if not has_room_for_ends(puzzle, other) or rng.below(5) < 2 { continue }
       across = layout.column_of(other) - layout.column_of(cell)
       down = layout.row_of(cell) - layout.row_of(other)
       side = if rng.below(2) == 0 { 1 } else { -1 }
@@ -129,6 +129,12 @@ fn loose_ends(puzzle: Puzzle, yarn: Yarn, edit rng: Rng) -> Html {
   }
 
   cord(curls, 9, yarn.pale, yarn)
+}
+
+// In a small hole, pale ends would crowd together and look like a knit.
+fn has_room_for_ends(puzzle: Puzzle, cell: Size) -> Bool {
+  puzzle.marks[cell] is :eaten
+    and puzzle.layout.beside(cell).count(other => puzzle.marks[other] is :eaten) >= 2
 }
 
 fn stitches(puzzle: Puzzle) -> Html {

@@ -11,7 +11,7 @@ pub table Yarn | pale: Str | ground: Str | dark: Str | ink: Str  | accent: Str |
   heather      | "#f6ecf8" | "#c6aad3"   | "#633680" | "#341b45" | "#dba433"   | "#628a62"
   teal         | "#e6f6f1" | "#97c9c0"   | "#16605f" | "#0e3536" | "#e2766a"   | "#6b9455"
   cinnamon     | "#fdf1da" | "#e2b981"   | "#86401c" | "#46220f" | "#3f8c94"   | "#748640"
-  charcoal     | "#ffffff" | "#cfcfcf"   | "#3a3a3a" | "#111111" | "#8a8a8a"   | "#6a6a6a"
+  charcoal     | "#f1f1f1" | "#bdbdbd"   | "#3a3a3a" | "#111111" | "#8a8a8a"   | "#6a6a6a"
 }
 
 pub const stitch_size = 100
