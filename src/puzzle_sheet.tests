@@ -51,3 +51,28 @@ test "the example has an A running leftward, and a reversed one running rightwar
   drawn = marks_in(between(sheet_for("hello", :easy).1, "id=\"example\"", "</g>"))
   expect drawn == (pattern("pkkkk") + pattern("ppppk")).map(stitch => Mark.whole(stitch))
 }
+
+test "each cable's cord runs from its first stitch to its last" {
+  (puzzle, sheet) = sheet_for("you are a marvel", each(Grade.hard, Grade.expert))
+  cords = sheet.split_text("<g class=\"cable\">").list()[1..]
+  for at, cable in puzzle.layout.cables {
+    // There are 24 rows of 15, and a gutter of 26 after every five stitches.
+    top = 100 * (23 - cable.first_cell / 15)
+    first = cable.first_cell % 15
+    last = first + 2 * cable.group_size - 1
+    path = between(cords[at], " d=\"", "\"")
+    expect path.starts_with("M{100 * first + first / 5 * 26 - 4} {top + 50}q")
+    expect path.contains("H{100 * last + last / 5 * 26 + 104 - 45}q45 0")
+  }
+}
+
+test "row 1 starts at the bottom right, and row 2 at the left with a hollow arrow" {
+  lines = sheet_for("you are a marvel", :easy).1.lines()
+  expect lines.any(
+    line => line.contains("M1590 2350l32 -19v38z\" fill=\"#21341d\"")
+      and line.ends_with(">1</text>")
+  )
+  expect lines.any(
+    line => line.contains("M-38 2250l-32 -19v38z\" fill=\"#fff\"") and line.ends_with(">2</text>")
+  )
+}

@@ -48,3 +48,15 @@ test "two daisies give what neither gives alone" {
   expect solution.steps.map(step => step.daisies) == [[6, 37], [8], [6]]
   expect solution.repeat[10..15] == pattern("kpkpk")
 }
+
+test "two daisies are compared across a turn, where their shared stitches are reversed" {
+  // One of stitches 0 and 1 is a purl. Beside the other daisy they show as their opposites, so they
+  // still make one purl there, and stitch 2 has to make the other.
+  front = Tally {
+    terms: [Term { slot: 0, stitch: :purl }, Term { slot: 1, stitch: :purl }],
+    total: 1,
+  }
+
+  back = Tally { terms: List.filled_by(3, slot => Term { slot, stitch: :knit }), total: 2 }
+  expect forced_together(front, back) == [Term { slot: 2, stitch: :knit }]
+}
