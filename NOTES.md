@@ -3,6 +3,8 @@
 ## Open questions about the spec
 - The spec sets no longest message, but a sheet has to be printable. A message may have 45
   characters, which is what fits on one A4 page in stitches large enough for a pencil.
+- An ordinary cable crosses stitches before they're worked, which wouldn't move the message along
+  the yarn. So the answer sheet has the knitter cross them just after they're worked.
 
 ## Rules that must always hold
 1. My scarf has exactly one mending, and it spells the message that was knitted in.
@@ -13,3 +15,19 @@
 5. If I knit the answer sheet, I get the mended scarf, with the message along its yarn.
 6. I can tell a knit from a purl on a black and white printout.
 7. The same seed and options give me the same scarf, so I can print its answer later.
+
+## Other rules
+- A message is put in capitals, with single spaces and straight apostrophes. Any other character is
+  refused, and never dropped.
+- A repeat is the message and one space. One with fewer than five letters gets more spaces.
+- As in a knitting chart, row 1 is at the bottom and runs from right to left.
+- A hidden length is one of five in a row. There are fewer if the message repeats within itself, as
+  "ho ho ho" does, since a length that would fit too is never offered.
+- The scarf's size goes by the longest length on offer.
+- Every daisy is needed. None is on an edge, in a cable or next to another.
+- A scarf with cables has at least one stitch that survives only inside a cable.
+- The holes never cut the scarf in two.
+- Easy and medium scarves get short sayings, and hard and expert ones get long sayings.
+- The seed picks the border, and the yarn unless `--yarn` does. The yarn doesn't change the puzzle.
+- The puzzle and the answer can't be saved to one file. The puzzle is saved first.
+- The exit code is 2 for a bad option or message, and 3 if a sheet can't be written.
