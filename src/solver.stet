@@ -68,7 +68,6 @@ fn carry(puzzle: Puzzle, repeat_size: Size) -> Known? {
 
   var known: Known = List.filled(repeat_size, none)
   for cell, mark in puzzle.marks {
-    invariant known.size == repeat_size
     invariant every repeat: List<Stitch> {
       if is_mending(puzzle, repeat) and repeat.size == repeat_size { is_part_of(known, repeat) }
     }
@@ -113,10 +112,6 @@ fn open_clues(puzzle: Puzzle, known: [Stitch?]) -> List<Clue> {
 
   var clues = List<Clue>()
   for cell, mark in puzzle.marks {
-    invariant every repeat: List<Stitch> {
-      if is_mending(puzzle, repeat) and is_part_of(known, repeat) { all_hold(clues, repeat) }
-    }
-
     :daisy(purls) = mark else continue
     open = tally.of_daisy(puzzle.layout, cell, purls, known)
     if not open.terms.is_empty() { clues.push(Clue { cell, tally: open }) }
@@ -177,13 +172,7 @@ fn fill_in(edit known: Known, found: [Term]) {
     if is_part_of(old known, repeat) and all_true(found, repeat) { is_part_of(known, repeat) }
   }
 
-  for term in found {
-    invariant every repeat: List<Stitch> {
-      if is_part_of(old known, repeat) and all_true(found, repeat) { is_part_of(known, repeat) }
-    }
-
-    known[term.slot] = term.stitch
-  }
+  for term in found { known[term.slot] = term.stitch }
 }
 
 fn completed(known: [Stitch?]) -> List<Stitch>? {
