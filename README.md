@@ -10,7 +10,7 @@ Build it with `stet build -o moths`, and then:
     ./moths --grade expert --seed 7 --out puzzle.svg --answer answer.svg
     ./moths --message "Happy birthday, Gran!" --grade medium --yarn charcoal > gift.svg
 
-Open a sheet in a browser to print it, and choose "fit to page" for US Letter.
+Open a sheet in a browser to print it. It shrinks a little to fit US Letter.
 
 - Without `--message`, the seed picks a saying. Your own can have up to 45 characters: A to Z,
   spaces and `. , ' ! ?`.

@@ -13,6 +13,10 @@ pub const right = 1905
 pub const top = 390
 pub const bottom = 2780
 
+// Without this, a browser adds margins and prints the foot of the sheet on a second page.
+const print_style: Html =
+  `<style>@page { margin: 0 } @media print { :root { width: 100vw; height: 100vh } }</style>`
+
 // What a puzzle and its answer have in common, so that they can be told to be a pair.
 pub data Edition { seed: Size, grade: Grade, yarn: Yarn, border: Border }
 
@@ -22,6 +26,7 @@ pub fn sheet(edition: Edition, remark: Str, parts: [Html]) -> Text {
   svg: Html = """
     <svg xmlns="http://www.w3.org/2000/svg" width="210mm" height="297mm" viewBox="0 0 {width} {height}" font-family="Georgia, 'Liberation Serif', 'Times New Roman', serif" fill="{yarn.ink}">
     <title>Letters the Moths Ate: {subtitle}</title>
+    {print_style}
     {thread.definitions(yarn)}<rect width="{width}" height="{height}" fill="#fff"/>
     {embroidery.border(edition.border, yarn, width, height, 115)}{embroidery.title(width / 2, 205, yarn)}
     {embroidery.moth(292, 275, 24, 85, yarn)}{embroidery.moth(1815, 262, -32, 70, yarn)}
