@@ -1,7 +1,7 @@
 import random
 import ./design { design }
-import ./helpers { between, marks_in }
 import ./puzzle { Mark }
+import ./reader { between, marks_in }
 import ./sampler { Message }
 import ./scarf { Grade }
 import ./stitch { Stitch }

@@ -26,31 +26,3 @@ pub fn sketch(rows: [Str], shortest: LetterCount, longest: LetterCount) -> Puzzl
 
   Puzzle { layout: Layout { width: rows[0].size, rows: rows.size }, marks, shortest, longest }
 }
-
-// Returns the text between the first `start` and the `end` that follows it.
-pub fn between(text: Str, start: Str, end: Str) -> Str {
-  rest = text.cut_text(start).1 else panic("there's no {start}")
-  rest.cut_text(end).0
-}
-
-// Reads the marks that a picture shows, by where they're drawn, from the bottom left.
-pub fn marks_in(picture: Str) -> List<Mark> {
-  var drawn = List<(Int, Int, Mark)>()
-  for tag in picture.split_text("<use href=\"#") {
-    mark: Mark = match tag.cut('"').0 {
-      "knit" | "knit-square" => :whole(:knit)
-      "purl" | "purl-square" => :whole(:purl)
-      "gap" => :eaten
-      "daisy" => :daisy(between(tag, "#000\">", "<").to_int() else panic("a daisy has a count"))
-      else => continue
-    }
-
-    drawn.push((-attribute(tag, "y"), attribute(tag, "x"), mark))
-  }
-
-  drawn.sorted_by(each_mark => (each_mark.0, each_mark.1)).map(each_mark => each_mark.2)
-}
-
-fn attribute(tag: Str, name: Str) -> Int {
-  between(tag, " {name}=\"", "\"").to_int() else panic("{name} isn't a number")
-}

@@ -1,6 +1,6 @@
 // These tests run the real main on a simulated machine.
 import server/scenarios { CommandResult, read_file, run_command, write_file }
-import ./helpers { between, marks_in }
+import ./reader { between, puzzle_on }
 
 fn with_tool(scene: fn()) { scenarios.run(main, autostart: false, scene) }
 
@@ -57,7 +57,7 @@ test "the number on a sheet brings back the same scarf, in any yarn" with scenar
     first = run_command("-g hard").stdout
     number = between(first, "Scarf no. ", " ")
     expect run_command("-g hard -s {number}").stdout == first
-    expect marks_in(run_command("-g hard -s {number} -y charcoal").stdout) == marks_in(first)
+    expect puzzle_on(run_command("-g hard -s {number} -y charcoal").stdout) == puzzle_on(first)
   })
 }
 

@@ -1,10 +1,11 @@
 import ./design { design }
-import ./helpers { between, marks_in, pattern }
+import ./helpers { pattern }
 import ./puzzle { Mark }
+import ./reader { between, grid_in, labels_in, marks_in, paragraphs_under, puzzle_on, scarf_on }
 import ./sampler { Message }
 import ./scarf { Grade }
 
-test "the picture shows each stitch, hole, daisy and cable, and nothing that was eaten" (
+test "the sheet shows each stitch, hole, daisy, cable and length, and nothing that was eaten" (
   message: Message,
   grade: Grade,
   seed: u32,
@@ -12,9 +13,32 @@ test "the picture shows each stitch, hole, daisy and cable, and nothing that was
   var rng = random.new(seed)
   puzzle = design(message, grade, edit rng).puzzle
   sheet = draw(puzzle, Edition { seed, grade, yarn: :moss, border: :vine })
-  picture = between(sheet, "<svg id=\"scarf\"", "</svg>")
-  expect marks_in(picture) == puzzle.marks
-  expect picture.count("class=\"cable\"") == puzzle.layout.cables.size
+  expect puzzle_on(sheet) == puzzle
+  expect sheet.count("class=\"box\"") == puzzle.longest
+}
+
+test "every row has its number and an arrow where it starts, which is hollow on even rows" (
+  message: Message,
+  grade: Grade,
+  seed: u32,
+) {
+  var rng = random.new(seed)
+  puzzle = design(message, grade, edit rng).puzzle
+  picture = scarf_on(draw(puzzle, Edition { seed, grade, yarn: :moss, border: :vine }))
+  grid = grid_in(picture)
+  arrows = picture.lines().filter(line => line.contains("v38z"))
+  expect arrows.size == puzzle.layout.rows
+  for row, line in arrows {
+    starts_right = (row + 1) % 2 == 1
+    side: reader.Side = if starts_right { :right } else { :left }
+    [number] = labels_in(line) else panic("an arrow has one number")
+    expect number.words == "{row + 1}" and grid.margin_at(number.x, number.y) == (row, side)
+
+    // An arrow is drawn from its tip to its back.
+    [x, y, back, ..] = reader.numbers_in(between(line, " d=\"", "\"")) else panic("it has a path")
+    expect grid.margin_at(x, y) == (row, side) and (back > 0) == starts_right
+    expect between(line, " fill=\"", "\"") == if starts_right { Yarn.moss.ink } else { "#fff" }
+  }
 }
 
 fn sheet_for(typed: Str, grade: Grade) -> (Puzzle, Text) {
@@ -35,6 +59,42 @@ test "the sheet explains what's on the scarf, and doesn't give away a hidden len
   expect not sheet.lower_ascii().contains("marvel")
 }
 
+// The tests' model of the puzzle is written from these words, so the two have to change together.
+test "the sheet names its grade, and gives the rules that the scarf was made by" {
+  grade = each(Grade.all)
+  (puzzle, sheet) = sheet_for("you are a marvel", grade)
+  start = "Start at row 1 and follow the arrows. The yarn spells one message over and over, five stitches to a letter, in the sampler’s order."
+  turn = "The knitting turns at every row. After a hollow arrow, read each knit as a purl and each purl as a knit."
+  carry = "The repeat is 17 letters long, counting spaces. Carry each surviving stitch to the same place in the other repeats."
+  find = "The repeat is {puzzle.shortest} to {puzzle.longest} letters long, counting spaces. At only one length does every stitch agree with its copies. Find it, and carry stitches into the holes."
+  cable =
+    "The groups in a cable’s two loops have swapped places. Swap them back before you read them."
+  daisy = "A daisy hides one stitch. It counts the purls in the eight places around it, just as they look on the mended scarf."
+  compare = "If no daisy is enough alone, compare two that touch copies of the same stitches."
+  end = "You never need to guess."
+  (subtitle, rules): (Text, List<Text>) = match grade {
+    :easy => ("Easy  ·  carry stitches from one repeat to another", [start, turn, carry, end])
+    :medium => ("Medium  ·  count around the daisies", [start, turn, carry, daisy, end])
+    :hard => ("Hard  ·  find the hidden repeat", [start, turn, find, cable, daisy, end])
+    :expert => (
+      "Expert  ·  play one daisy off against another",
+      [start, turn, find, cable, daisy, compare, end],
+    )
+  }
+
+  expect labels_in(sheet).any(label => label.words == "Scarf no. 7  ·  {subtitle}")
+  expect paragraphs_under(sheet, "How to mend it") == rules
+}
+
+test "the key shows each stitch just before its name" {
+  drawn = between(sheet_for("hello", each(Grade.all)).1, ">The sampler</text>", "</g>")
+  grid = grid_in(drawn)
+  [first, second] = labels_in(drawn) else panic("the key has two names")
+  expect grid.marks == [:whole(:knit), :whole(:purl)]
+  expect (first.words, second.words) == ("knit (write V)", "purl (write –)")
+  expect grid.lefts[0] < first.x < grid.lefts[1] < second.x
+}
+
 test "the sampler shows each letter beside its stitches" {
   entries = sheet_for("hello", :easy).1.split_text("<g class=\"letter\"").list()[1..]
   expect entries.size == 32
@@ -48,8 +108,10 @@ test "the sampler shows each letter beside its stitches" {
 }
 
 test "the example has an A running leftward, and a reversed one running rightward above it" {
-  drawn = marks_in(between(sheet_for("hello", :easy).1, "id=\"example\"", "</g>"))
-  expect drawn == (pattern("pkkkk") + pattern("ppppk")).map(stitch => Mark.whole(stitch))
+  drawn = between(sheet_for("hello", :easy).1, "Both of these spell A<", "</g>")
+  expect marks_in(drawn) == (pattern("pkkkk") + pattern("ppppk")).map(stitch => Mark.whole(stitch))
+  expect drawn.contains("M520 180l32 -19v38z\" fill=\"{Yarn.moss.ink}\"")
+  expect drawn.contains("M-20 50l-32 -19v38z\" fill=\"#fff\"")
 }
 
 test "each cable's cord runs from its first stitch to its last" {
