@@ -1,3 +1,4 @@
+import crc
 import ./design { design }
 
 test "every saying makes a scarf at each of its grades" {
@@ -7,4 +8,11 @@ test "every saying makes a scarf at each of its grades" {
   for saying in sayings_for(grade) {
     expect design(sampler.read_message(saying), grade, edit rng) succeeds
   }
+}
+
+// A seed picks a saying by its place, so an edit here would change scarves that people already
+// have.
+test "each grade has the sayings that it always has, in the same order" {
+  checksums = Grade.all.map(grade => crc.crc32(0, sayings_for(grade).join("\n")).hex(8))
+  expect checksums == ["9bf75619", "9bf75619", "8e40b01e", "8e40b01e"]
 }
