@@ -135,3 +135,11 @@ pub fn puzzle_on(sheet: Str) -> Puzzle {
     longest: lengths[lengths.size - 1],
   }
 }
+
+pub fn chart_on(answer_sheet: Str) -> Str {
+  between(answer_sheet, "<g id=\"chart\"", "<g font-size=")
+}
+
+pub fn message_on(answer_sheet: Str) -> Text {
+  labels_in(between(answer_sheet, "the answer</text>", "<g id=\"chart\""))[0].words
+}
