@@ -1,9 +1,13 @@
 // Checks finished scarves against a slow model of the puzzle. The model is written from the
 // instructions on the sheet, and calls nothing from the knitting or the solver.
 import random
+import ./answer_sheet
 import ./design { design }
 import ./knitting { Layout }
+import ./page { Edition }
 import ./puzzle { Puzzle }
+import ./puzzle_sheet
+import ./reader { message_on, numbers_in, paragraphs_under, puzzle_on }
 import ./sampler { Message }
 import ./scarf { Grade }
 
@@ -46,7 +50,7 @@ fn gather(puzzle: Puzzle, letters: Int) -> List<Bool?>? {
   purls
 }
 
-data Daisy { around: List<Loop>, purls: Int }
+data Daisy { row: Int, column: Int, around: List<Loop>, purls: Int }
 
 fn daisies_of(puzzle: Puzzle) -> List<Daisy> {
   loops = loops_of(puzzle.layout)
@@ -55,7 +59,12 @@ fn daisies_of(puzzle: Puzzle) -> List<Daisy> {
   for cell, mark in puzzle.marks {
     :daisy(purls) = mark else continue
     offsets = [-width - 1, -width, -width + 1, -1, 1, width - 1, width, width + 1]
-    daisies.push(Daisy { around: offsets.map(offset => loops[cell + offset]), purls })
+    daisies.push(Daisy {
+      row: cell / width + 1,
+      column: cell % width + 1,
+      around: offsets.map(offset => loops[cell + offset]),
+      purls,
+    })
   }
 
   daisies
@@ -141,4 +150,74 @@ test "a scarf can't be mended by the deductions of a lower grade" (
   }
 
   expect needed == grade
+}
+
+fn spell(purls: [Bool?]) -> Text {
+  var letters = ""
+  for stitches in purls.chunks(5) {
+    var value = 0
+    for is_purl in stitches {
+      value = 2 * value + Int(is_purl else panic("a stitch is missing"))
+    }
+
+    letters.push_char(" ABCDEFGHIJKLMNOPQRSTUVWXYZ.,'!?".char_list()[value])
+  }
+
+  letters
+}
+
+// Takes a step such as "At row 2, column 2 and row 6, column 8: 1.5 is a knit, 4.2 is a purl."
+fn take_step(edit purls: List<Bool?>, daisies: [Daisy], step: Str) {
+  (places, some(findings)) = step.cut(':') else panic("a step has two parts")
+  named = places.split_text(" and ").map(place => {
+    daisies.first_where(daisy => numbers_in(place) == [daisy.row, daisy.column])
+      else panic("there's no daisy at {place}")
+  })
+
+  // Two daisies are only compared where none is enough alone.
+  expect named.size == if after_single_daisies(purls, daisies) == purls { 2 } else { 1 }
+
+  ways = fillings(purls, named)
+  expect not ways.is_empty()
+  for finding in findings.split(',') {
+    [place, "is", "a", stitch] =
+      finding.trim_suffix(".").words().list() else panic("can't read {finding}")
+    [letter, at] = numbers_in(place) else panic("can't read {place}")
+    slot = 5 * (letter - 1) + at - 1
+    expect stitch is "knit" | "purl" and 1 <= at <= 5 and purls[slot] is none
+    expect ways.all(way => way[slot] == (stitch == "purl"))
+    purls[slot] = stitch == "purl"
+  }
+}
+
+test "on the printed sheets, each step follows from those before, and they finish the message" (
+  message: Message,
+  grade: Grade,
+  seed: u32,
+) {
+  var rng = random.new(seed)
+  scarf = design(message, grade, edit rng)
+  edition = Edition { seed, grade, yarn: :moss, border: :vine }
+  puzzle = puzzle_on(puzzle_sheet.draw(scarf.puzzle, edition))
+  answer = answer_sheet.draw(scarf, edition)
+  paragraphs = paragraphs_under(answer, "How it was mended")
+
+  // The surviving stitches settle the length, with no help from a daisy.
+  letters = numbers_in(paragraphs[0])[0]
+  expect puzzle.shortest <= letters <= puzzle.longest
+  for length in puzzle.shortest..=puzzle.longest {
+    expect (gather(puzzle, length) is not none) == (length == letters)
+  }
+
+  var purls = gather(puzzle, letters) else panic("the true length fits")
+  expect paragraphs[0]
+    == if purls.has(none) {
+      "The repeat has {letters} letters. Carry the surviving stitches, and the daisies give the rest. Columns count from the left, and 4.2 means the second stitch of the fourth letter."
+    } else {
+      "The repeat has {letters} letters, and each of its stitches survives somewhere."
+    }
+
+  for step in paragraphs[1..] { take_step(edit purls, daisies_of(puzzle), step) }
+  expect not purls.has(none)
+  expect spell(purls).trim() == message_on(answer)
 }
