@@ -22,6 +22,25 @@ pub spec fn is_mending(puzzle: Puzzle, repeat: [Stitch]) -> Bool {
     and every cell, mark in puzzle.marks { agrees(puzzle.layout, repeat, cell, mark) }
 }
 
+// Whether `repeat` has a length on offer and agrees with the stitches, whatever the daisies say.
+pub spec fn fits_survivors(puzzle: Puzzle, repeat: [Stitch]) -> Bool {
+  repeat.size % stitches_per_letter == 0
+    and puzzle.shortest <= repeat.size / stitches_per_letter <= puzzle.longest
+    and every cell, mark in puzzle.marks {
+      if mark is :whole(_) { agrees(puzzle.layout, repeat, cell, mark) }
+    }
+}
+
+pub spec fn is_daisy(puzzle: Puzzle, cell: Size) -> Bool {
+  cell < puzzle.marks.size and puzzle.marks[cell] is :daisy(_)
+}
+
+pub spec fn fits_cell(puzzle: Puzzle, cell: Size, repeat: [Stitch]) -> Bool {
+  repeat.size > 0
+    and cell < puzzle.marks.size
+    and agrees(puzzle.layout, repeat, cell, puzzle.marks[cell])
+}
+
 pub spec fn agrees(layout: Layout, repeat: [Stitch], cell: Size, mark: Mark) -> Bool {
   match mark {
     :whole(stitch) => layout.shown(repeat, cell) == stitch

@@ -1,7 +1,7 @@
 // A finished puzzle with its answer. Nothing is printed unless it has passed through here.
 import ./puzzle { Puzzle, is_mending }
 import ./sampler { Message, stitches_of }
-import ./solver { Deduction, Step, solve }
+import ./solver { Deduction, Step, each_follows, is_open, solve }
 import ./stitch { Stitch }
 
 pub table Grade | title: Str | needs: Deduction {
@@ -22,6 +22,12 @@ pub type Scarf {
   claim @repeat == stitches_of(@message) and is_mending(@puzzle, @repeat)
   claim every other: List<Stitch> {
     if is_mending(@puzzle, other) { other == @repeat }
+  }
+
+  // Each step follows from those before it, and together they leave only the message.
+  claim each_follows(@puzzle, @steps) and is_open(@puzzle, @steps, @repeat)
+  claim every other: List<Stitch> {
+    if is_open(@puzzle, @steps, other) { other == @repeat }
   }
 
   // The solver gets there, and its hardest deduction is the grade's.

@@ -1,6 +1,6 @@
 // Mends a scarf as a person would, by the easiest deduction that works at each point. It never
 // tries a stitch to see what happens, so whatever it finds is the only mending there can be.
-import ./puzzle { Puzzle, is_mending }
+import ./puzzle { Puzzle, fits_cell, fits_survivors, is_daisy, is_mending }
 import ./sampler { stitches_per_letter }
 import ./stitch { Stitch }
 import ./tally { Tally, Term, holds, is_part_of, is_true }
@@ -17,6 +17,31 @@ pub data Step { daisies: List<Size>, found: List<Term> }
 
 pub data Solution { repeat: List<Stitch>, hardest: Deduction, steps: List<Step> = [] }
 
+// Whether someone who has carried the survivors and taken these steps could still believe `repeat`.
+pub spec fn is_open(puzzle: Puzzle, steps: [Step], repeat: [Stitch]) -> Bool {
+  fits_survivors(puzzle, repeat) and every step in steps { all_true(step.found, repeat) }
+}
+
+// Whether the one or two daisies that a step names leave no choice about the stitches that it
+// gives.
+pub spec fn follows(puzzle: Puzzle, earlier: [Step], step: Step) -> Bool {
+  1 <= step.daisies.size <= 2
+    and (every cell in step.daisies { is_daisy(puzzle, cell) })
+    and every repeat: List<Stitch> {
+      if is_open(puzzle, earlier, repeat) and fits_daisies(puzzle, step, repeat) {
+        all_true(step.found, repeat)
+      }
+    }
+}
+
+pub spec fn fits_daisies(puzzle: Puzzle, step: Step, repeat: [Stitch]) -> Bool {
+  every cell in step.daisies { fits_cell(puzzle, cell, repeat) }
+}
+
+pub spec fn each_follows(puzzle: Puzzle, steps: [Step]) -> Bool {
+  every at, step in steps { follows(puzzle, steps[..at], step) }
+}
+
 // The stitches of one repeat, as far as they've been found.
 type Known = List<Stitch?>
 
@@ -27,18 +52,35 @@ data Clue { cell: Size, tally: Tally }
 // puzzle has a mending at all.
 pub fn solve(puzzle: Puzzle) -> Solution? {
   claim every repeat: List<Stitch> {
-    if result is some(solution) and is_mending(puzzle, repeat) { solution.repeat == repeat }
+    if result is some(solution) and is_mending(puzzle, repeat) {
+      solution.repeat == repeat and is_open(puzzle, solution.steps, repeat)
+    }
+  }
+
+  // Each step follows from those before it, and after the last there's nothing left to choose.
+  claim if result is some(solution) { each_follows(puzzle, solution.steps) }
+  claim every repeat: List<Stitch> {
+    if result is some(solution) and is_open(puzzle, solution.steps, repeat) {
+      solution.repeat == repeat
+    }
   }
 
   var known = try carry_at_only_length(puzzle)
   var steps = List<Step>()
   while known.has(none) {
     invariant every repeat: List<Stitch> {
-      if is_mending(puzzle, repeat) { is_part_of(known, repeat) }
+      if is_mending(puzzle, repeat) { is_open(puzzle, steps, repeat) }
     }
+
+    invariant every repeat: List<Stitch> {
+      if is_open(puzzle, steps, repeat) { is_part_of(known, repeat) }
+    }
+
+    invariant each_follows(puzzle, steps)
 
     clues = open_clues(puzzle, known)
     step = try (count_one(clues) else compare_two(clues))
+    prove follows(puzzle, steps, step)
     fill_in(edit known, step.found)
     steps.push(step)
   }
@@ -61,7 +103,7 @@ fn hardest_used(puzzle: Puzzle, steps: [Step]) -> Deduction {
 fn carry(puzzle: Puzzle, repeat_size: Size) -> Known? {
   require repeat_size > 0
   claim every repeat: List<Stitch> {
-    if is_mending(puzzle, repeat) and repeat.size == repeat_size {
+    if fits_survivors(puzzle, repeat) and repeat.size == repeat_size {
       result is some(known) and is_part_of(known, repeat)
     }
   }
@@ -69,7 +111,7 @@ fn carry(puzzle: Puzzle, repeat_size: Size) -> Known? {
   var known: Known = List.filled(repeat_size, none)
   for cell, mark in puzzle.marks {
     invariant every repeat: List<Stitch> {
-      if is_mending(puzzle, repeat) and repeat.size == repeat_size { is_part_of(known, repeat) }
+      if fits_survivors(puzzle, repeat) and repeat.size == repeat_size { is_part_of(known, repeat) }
     }
 
     :whole(shown) = mark else continue
@@ -85,13 +127,13 @@ fn carry(puzzle: Puzzle, repeat_size: Size) -> Known? {
 // Returns none unless the surviving stitches rule out every length but one.
 fn carry_at_only_length(puzzle: Puzzle) -> Known? {
   claim every repeat: List<Stitch> {
-    if result is some(known) and is_mending(puzzle, repeat) { is_part_of(known, repeat) }
+    if result is some(known) and fits_survivors(puzzle, repeat) { is_part_of(known, repeat) }
   }
 
   var only: Known? = none
   for letters in puzzle.shortest..puzzle.longest + 1 {
     invariant every repeat: List<Stitch> {
-      if is_mending(puzzle, repeat) and repeat.size < letters * stitches_per_letter {
+      if fits_survivors(puzzle, repeat) and repeat.size < letters * stitches_per_letter {
         only is some(known) and is_part_of(known, repeat)
       }
     }
@@ -106,8 +148,13 @@ fn carry_at_only_length(puzzle: Puzzle) -> Known? {
 
 fn open_clues(puzzle: Puzzle, known: [Stitch?]) -> List<Clue> {
   require known.size > 0
+  claim every clue in result { is_daisy(puzzle, clue.cell) }
   claim every repeat: List<Stitch> {
-    if is_mending(puzzle, repeat) and is_part_of(known, repeat) { all_hold(result, repeat) }
+    every clue in result {
+      if is_part_of(known, repeat) and fits_cell(puzzle, clue.cell, repeat) {
+        holds(clue.tally, repeat)
+      }
+    }
   }
 
   var clues = List<Clue>()
@@ -120,18 +167,26 @@ fn open_clues(puzzle: Puzzle, known: [Stitch?]) -> List<Clue> {
   clues
 }
 
-spec fn all_hold(clues: [Clue], repeat: [Stitch]) -> Bool {
-  every clue in clues { holds(clue.tally, repeat) }
+// Whether a step needs nothing but the clues that it names.
+spec fn rests_on(clues: [Clue], step: Step) -> Bool {
+  (every cell in step.daisies {
+    any clue in clues { clue.cell == cell }
+  })
+    and every repeat: List<Stitch> {
+      if (every clue in clues {
+        if step.daisies.has(clue.cell) { holds(clue.tally, repeat) }
+      }) {
+        all_true(step.found, repeat)
+      }
+    }
 }
 
-spec fn all_true(terms: [Term], repeat: [Stitch]) -> Bool {
+pub spec fn all_true(terms: [Term], repeat: [Stitch]) -> Bool {
   every term in terms { is_true(term, repeat) }
 }
 
 fn count_one(clues: [Clue]) -> Step? {
-  claim every repeat: List<Stitch> {
-    if result is some(step) and all_hold(clues, repeat) { all_true(step.found, repeat) }
-  }
+  claim if result is some(step) { step.daisies.size == 1 and rests_on(clues, step) }
 
   for clue in clues {
     found = clue.tally.forced()
@@ -142,9 +197,7 @@ fn count_one(clues: [Clue]) -> Step? {
 }
 
 fn compare_two(clues: [Clue]) -> Step? {
-  claim every repeat: List<Stitch> {
-    if result is some(step) and all_hold(clues, repeat) { all_true(step.found, repeat) }
-  }
+  claim if result is some(step) { step.daisies.size == 2 and rests_on(clues, step) }
 
   for at, first in clues {
     for second in clues[at + 1..] {
