@@ -1,7 +1,7 @@
 // A finished puzzle with its answer. Nothing is printed unless it has passed through here.
 import ./puzzle { Puzzle, is_mending }
 import ./sampler { Message, stitches_of }
-import ./solver { Deduction, Step, each_follows, is_open, solve }
+import ./solver { Deduction, Step, each_follows, is_hardest, is_open, solve }
 import ./stitch { Stitch }
 
 pub table Grade | title: Str | needs: Deduction {
@@ -32,6 +32,7 @@ pub type Scarf {
 
   // The solver gets there, and its hardest deduction is the grade's.
   claim solve(@puzzle) is some(solution) and solution.hardest == @grade.needs
+  claim is_hardest(@grade.needs, @puzzle, @steps)
 
 // Returns none unless this is a fair puzzle for that message, at that grade.
 pub fn Scarf.checked(take puzzle: Puzzle, message: Message, grade: Grade) -> Scarf? {

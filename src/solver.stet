@@ -65,6 +65,8 @@ pub fn solve(puzzle: Puzzle) -> Solution? {
     }
   }
 
+  claim if result is some(solution) { is_hardest(solution.hardest, puzzle, solution.steps) }
+
   var known = try carry_at_only_length(puzzle)
   var steps = List<Step>()
   while known.has(none) {
@@ -88,6 +90,18 @@ pub fn solve(puzzle: Puzzle) -> Solution? {
   Solution { repeat: try completed(known), hardest: hardest_used(puzzle, steps), steps }
 }
 
+// Whether a person who takes these steps uses this deduction, and no harder one.
+pub spec fn is_hardest(hardest: Deduction, puzzle: Puzzle, steps: [Step]) -> Bool {
+  is_length_given = puzzle.shortest == puzzle.longest
+  has_pair = any step in steps { step.daisies.size > 1 }
+  match hardest {
+    :carry => is_length_given and steps.size == 0
+    :count_daisy => is_length_given and steps.size > 0 and not has_pair
+    :find_length => not is_length_given and not has_pair
+    :compare_daisies => has_pair
+  }
+}
+
 table hardest_of(compares: Bool, hides_length: Bool, counts: Bool) -> Deduction {
   true | _    | _    => :compare_daisies
   _    | true | _    => :find_length
@@ -96,6 +110,8 @@ table hardest_of(compares: Bool, hides_length: Bool, counts: Bool) -> Deduction 
 }
 
 fn hardest_used(puzzle: Puzzle, steps: [Step]) -> Deduction {
+  claim is_hardest(result, puzzle, steps)
+
   hardest_of(steps.any(step => step.daisies.size > 1), puzzle.hides_length(), not steps.is_empty())
 }
 
