@@ -61,7 +61,11 @@ fn refuse_same_file(out: Path?, answer: Path?) {
   }
 }
 
-fn run(options: Options) {
+fn run(options: Options) uses Random.below, files, Stdout {
+  // Nothing but the options can change a scarf, so the same ones give its answer later.
+  claim if options.seed is not none { Random.below never called }
+  claim Random.below.calls.size <= 1
+
   seed = options.seed else Random.below(random_seeds)
   edition = edition_for(seed, options.grade, options.yarn)
 

@@ -2,7 +2,7 @@
 import crc
 import server/scenarios { CommandResult, read_file, run_command, write_file }
 import ./puzzle { Puzzle }
-import ./reader { between, puzzle_on }
+import ./reader { between, chart_on, layout_in, marks_in, puzzle_on }
 
 fn with_tool(scene: fn()) { scenarios.run(main, autostart: false, scene) }
 
@@ -60,6 +60,24 @@ test "the number on a sheet brings back the same scarf, in any yarn" with scenar
     number = between(first, "Scarf no. ", " ")
     expect run_command("-g hard -s {number}").stdout == first
     expect puzzle_on(run_command("-g hard -s {number} -y charcoal").stdout) == puzzle_on(first)
+  })
+}
+
+test "an answer that's printed later is the answer to that puzzle" with scenarios {
+  grade = each(Grade.all)
+  options = "-g {grade} {each("", "-m 'see you soon'")}"
+  with_tool(() => {
+    first = run_command(options).stdout
+    number = between(first, "Scarf no. ", " ")
+    expect run_command("{options} -s {number} -y moss -a a.svg").exit_code == 0
+    answer = read_file("a.svg") else panic("the answer was saved")
+    expect [first, answer].all(sheet => sheet.contains(">Scarf no. {number}  ·  {grade.title}  ·"))
+
+    puzzle = puzzle_on(first)
+    expect layout_in(chart_on(answer)) == puzzle.layout
+    for cell, charted in marks_in(chart_on(answer)) {
+      if puzzle.marks[cell] is :whole(_) { expect charted == puzzle.marks[cell] }
+    }
   })
 }
 
