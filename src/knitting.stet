@@ -72,8 +72,27 @@ pub fn Layout.knit(self, repeat: [Stitch]) -> List<Stitch> {
   List.filled_by(@size(), cell => @shown(repeat, cell))
 }
 
+// How many rows and how many columns lie from one cell to another.
+pub spec fn rows_apart(layout: Layout, a: Int, b: Int) -> Int {
+  (a / layout.width - b / layout.width).abs()
+}
+
+pub spec fn columns_apart(layout: Layout, a: Int, b: Int) -> Int {
+  (a % layout.width - b % layout.width).abs()
+}
+
+pub spec fn touch(layout: Layout, a: Int, b: Int) -> Bool {
+  a != b and rows_apart(layout, a, b) <= 1 and columns_apart(layout, a, b) <= 1
+}
+
+pub spec fn share_a_side(layout: Layout, a: Int, b: Int) -> Bool {
+  rows_apart(layout, a, b) + columns_apart(layout, a, b) == 1
+}
+
 // Returns the cells that touch this one at a side or a corner.
 pub fn Layout.around(self, cell: Size) -> List<Size> {
+  claim every other in result { other < @size() and touch(self, cell, other) }
+
   var cells = List<Size>()
   for row in max(@row_of(cell) - 1, 0)..min(@row_of(cell) + 2, @rows) {
     for column in max(@column_of(cell) - 1, 0)..min(@column_of(cell) + 2, @width) {
@@ -95,6 +114,8 @@ pub fn Layout.purls_around(self, repeat: [Stitch], cell: Size) -> Size {
 
 // Returns the cells that touch this one at a side.
 pub fn Layout.beside(self, cell: Size) -> List<Size> {
+  claim every other in result { share_a_side(self, cell, other) }
+
   @around(cell)
     .filter(other => @row_of(other) == @row_of(cell) or @column_of(other) == @column_of(cell))
 }

@@ -1,5 +1,6 @@
 // A scarf while the moths are at it.
 import random { Rng }
+import ./holes { is_in_one_piece }
 import ./knitting { Layout }
 import ./puzzle { Mark }
 import ./stitch { Stitch }
@@ -39,21 +40,7 @@ fn Fabric.is_spare(self, cell: Size) -> Bool {
 
 fn Fabric.eaten_count(self) -> Size { @marks.count(mark => mark is :eaten) }
 
-// Whether the scarf would hold together if someone picked it up.
-pub fn Fabric.is_in_one_piece(self) -> Bool {
-  start = @marks.find_where(mark => mark is not :eaten) else return false
-  var is_reached = List.filled(@marks.size, false), waiting: List<Size> = [start]
-  is_reached[start] = true
-  while waiting.pop() is some(cell) {
-    for other in @layout.beside(cell) {
-      if is_reached[other] or @marks[other] is :eaten { continue }
-      is_reached[other] = true
-      waiting.push(other)
-    }
-  }
-
-  is_reached.count(reached => reached) + @eaten_count() == @marks.size
-}
+pub fn Fabric.is_in_one_piece(self) -> Bool { is_in_one_piece(@layout, @marks) }
 
 fn Fabric.is_loose_daisy(self, cell: Size) -> Bool {
   @marks[cell] is :daisy(_) and @layout.around(cell).count(other => @marks[other] is :whole(_)) <= 4

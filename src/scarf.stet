@@ -1,4 +1,5 @@
 // A finished puzzle with its answer. Nothing is printed unless it has passed through here.
+import ./holes { holds_together, is_in_one_piece }
 import ./puzzle { Puzzle, is_mending }
 import ./sampler { Message, stitches_of }
 import ./solver { Deduction, Step, each_follows, is_hardest, is_open, solve }
@@ -34,10 +35,14 @@ pub type Scarf {
   claim solve(@puzzle) is some(solution) and solution.hardest == @grade.needs
   claim is_hardest(@grade.needs, @puzzle, @steps)
 
+  // The holes don't cut it in two.
+  claim holds_together(@puzzle.layout, @puzzle.marks)
+
 // Returns none unless this is a fair puzzle for that message, at that grade.
 pub fn Scarf.checked(take puzzle: Puzzle, message: Message, grade: Grade) -> Scarf? {
   repeat = stitches_of(message)
   if not puzzle.is_mended_by(repeat) { return none }
+  if not is_in_one_piece(puzzle.layout, puzzle.marks) { return none }
   solution = try solve(puzzle)
   if solution.hardest != grade.needs { return none }
   Scarf { puzzle, grade, message, repeat, steps: solution.steps }

@@ -17,3 +17,12 @@ test "only a fair puzzle for the message and the grade is accepted" {
   expect is_accepted([".p2..", "pkkkk"], "a")
   expect not is_accepted([".p2..", "pkk.k"], "a")  // It needs the daisy, so it isn't easy.
 }
+
+test "a scarf that's cut in two is refused, even if it could be mended" {
+  rows: List<Str> = ["ppppp", "kkkkk", "ppppp", "kkkkk", "ppppk", "kkkkk", "ppppp", "kkkkk"]
+  for (second_row, is_fair) in [("p....", true), (".....", false)] {
+    puzzle = sketch(rows + [second_row, "pkkkk"], 5, 5)
+    expect solve(puzzle)?.hardest == :carry
+    expect (Scarf.checked(puzzle, read_message("a"), :easy) is not none) == is_fair
+  }
+}
