@@ -45,6 +45,15 @@ pub fn Layout.yarn_position(self, cell: Size) -> Size {
   row * @width + if is_turned(row) { column } else { @width - 1 - column }
 }
 
+// Without cables, the yarn starts at the bottom right, and each stitch lies against the one before.
+pub proof fn the_yarn_is_unbroken(layout: Layout, a: Size, b: Size) {
+  require layout.cables.size == 0 and a < layout.size() and b < layout.size()
+  claim layout.yarn_position(layout.width - 1) == 0
+  claim layout.yarn_position(a) / layout.width == a / layout.width
+  claim if layout.yarn_position(a) == layout.yarn_position(b) { a == b }
+  claim if layout.yarn_position(a) + 1 == layout.yarn_position(b) { share_a_side(layout, a, b) }
+}
+
 // Converts a worked stitch to what shows in this cell, or the other way around.
 pub fn Layout.facing(self, cell: Size, stitch: Stitch) -> Stitch {
   if is_turned(@row_of(cell)) { opposite(stitch) } else { stitch }
@@ -92,10 +101,30 @@ pub spec fn share_a_side(layout: Layout, a: Int, b: Int) -> Bool {
 // Returns the cells that touch this one at a side or a corner.
 pub fn Layout.around(self, cell: Size) -> List<Size> {
   claim every other in result { other < @size() and touch(self, cell, other) }
+  claim every other in 0..@size() {
+    if touch(self, cell, other) { result.has(other) }
+  }
+
+  claim every at in 1..result.size { result[at - 1] < result[at] }  // None is counted twice.
 
   var cells = List<Size>()
   for row in max(@row_of(cell) - 1, 0)..min(@row_of(cell) + 2, @rows) {
+    invariant every found in cells { found < row * @width }
+    invariant every at in 1..cells.size { cells[at - 1] < cells[at] }
+    invariant every near in 0..@size() {
+      if touch(self, cell, near) and near / @width < row { cells.has(near) }
+    }
+
     for column in max(@column_of(cell) - 1, 0)..min(@column_of(cell) + 2, @width) {
+      invariant every found in cells { found < row * @width + column }
+      invariant every at in 1..cells.size { cells[at - 1] < cells[at] }
+      invariant every near in 0..@size() {
+        if touch(self, cell, near)
+            and (near / @width < row or near / @width == row and near % @width < column) {
+          cells.has(near)
+        }
+      }
+
       other = row * @width + column
       if other != cell { cells.push(other) }
     }
