@@ -61,3 +61,28 @@ test "the true length may be any of those on offer" {
 
   expect places == Set.of([0, 1, 2, 3, 4])
 }
+
+test "scarves that offer the same lengths have the same size and cables, whichever is the true one" {
+  grade = each(Grade.hard, Grade.expert)
+  longest = each(14, 15, 22, 23, 32, 33)
+  lengths = Lengths { shortest: longest - 4, longest }
+  var rng = random.new(1), layouts = List<Layout>()
+  for letters in lengths.shortest..=longest {
+    message = read_message("the.quick.brown.fox.jumps.over.a.lazy.dog"[..letters - 1])
+    for _ in 0..max_attempts {
+      puzzle = propose(message, lengths, grade, edit rng) else continue
+      layouts.push(puzzle.layout)
+      break
+    }
+  }
+
+  expect layouts.size == 5 and layouts.all(layout => layout == layouts[0])
+}
+
+test "a length that would fit too is never offered" {
+  var rng = random.new(each(0..10))
+  expect offered_lengths(read_message("ho ho ho"), 5, edit rng)
+    == Lengths { shortest: 7, longest: 11 }
+  expect offered_lengths(read_message("a a a a"), 5, edit rng)
+    == Lengths { shortest: 7, longest: 9 }
+}

@@ -221,3 +221,37 @@ test "on the printed sheets, each step follows from those before, and they finis
   expect not purls.has(none)
   expect spell(purls).trim() == message_on(answer)
 }
+
+test "a finished scarf is in one piece, and no daisy is on an edge, in a cable or by another" (
+  message: Message,
+  grade: Grade,
+  seed: u32,
+) {
+  var rng = random.new(seed)
+  puzzle = design(message, grade, edit rng).puzzle
+  width = puzzle.layout.width
+  var left = Set<(Int, Int)>(), daisies = List<(Int, Int)>()
+  for cell, mark in puzzle.marks {
+    if mark is not :eaten { left.add((cell / width, cell % width)) }
+    if mark is not :daisy(_) { continue }
+    daisies.push((cell / width, cell % width))
+    for cable in puzzle.layout.cables {
+      expect not (0 <= cell - cable.first_cell < 2 * cable.group_size)
+    }
+  }
+
+  for at, (row, column) in daisies {
+    expect 0 < row < puzzle.layout.rows - 1 and 0 < column < width - 1
+    expect daisies[..at].all(other => (other.0 - row).abs() > 1 or (other.1 - column).abs() > 1)
+  }
+
+  // Pull on one stitch, and all the rest should come with it.
+  var pulled: List<(Int, Int)> = [left.keys()[0]]
+  while pulled.pop() is some((row, column)) {
+    if not left.has((row, column)) { continue }
+    _ = left.swap_remove((row, column))
+    pulled.extend([(row - 1, column), (row + 1, column), (row, column - 1), (row, column + 1)])
+  }
+
+  expect left.is_empty()
+}
