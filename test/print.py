@@ -1,0 +1,91 @@
+#!/usr/bin/env python3
+# Has a browser draw the built program's sheets, and measures them in gray. This sees what the SVG's
+# source doesn't show: a stitch that's faded, shrunk or covered, and words that collide.
+import base64, html, json, os, pathlib, shutil, subprocess, sys
+
+YARNS = ["cranberry", "indigo", "moss", "heather", "teal", "cinnamon", "charcoal"]
+GRADES = ["easy", "medium", "hard", "expert"]
+MESSAGES = ["Hi", "You are a marvel", "A cup of tea and a warm cat", "W" * 45]
+MIN_CONTRAST = 4.5  # between the darkest knit and the palest purl on a sheet
+LEFT, TOP, RIGHT, BOTTOM = 165, 165, 1935, 2805  # the inside of the border
+
+MEASURE = """
+const linear = level => ((level / 255 + 0.055) / 1.055) ** 2.4;
+
+// Returns the median brightness in the middle of a stitch's square, which ignores thin outlines.
+function brightness(paper, stitch) {
+  const [from, to] = [28, 72].map(inset =>
+    new DOMPoint(stitch.x.baseVal.value + inset, stitch.y.baseVal.value + inset)
+      .matrixTransform(stitch.parentNode.getScreenCTM()));
+  const { data } = paper.getImageData(from.x, from.y, to.x - from.x, to.y - from.y);
+  const grays = [];
+  for (let at = 0; at < data.length; at += 4) {
+    grays.push(0.2126 * linear(data[at]) + 0.7152 * linear(data[at + 1]) + 0.0722 * linear(data[at + 2]));
+  }
+  return grays.sort((a, b) => a - b)[grays.length >> 1];
+}
+
+// The picture gives the pixels, and a live copy of the same size says where things are.
+function measure(picture) {
+  const paper = new OffscreenCanvas(2100, 2970).getContext("2d", { willReadFrequently: true });
+  paper.drawImage(picture, 0, 0, 2100, 2970);
+  const live = document.getElementById("live");
+  live.innerHTML = picture.dataset.source;
+  live.firstElementChild.style = "position: fixed; left: 0; top: 0; width: 2100px; height: 2970px";
+  const all = name => [...live.querySelectorAll(`use[x][href^="#${name}"]`)].map(it => brightness(paper, it));
+  const words = [...live.querySelectorAll("text")].map(text => {
+    const box = text.getBoundingClientRect();
+    const spare = box.height / 8;  // A line's box is taller than its letters.
+    return [text.textContent, box.left, box.top + spare, box.right, box.bottom - spare];
+  });
+  return { knits: all("knit"), purls: all("purl"), words };
+}
+
+onload = () => { document.body.textContent = JSON.stringify([...document.images].map(measure)) };
+"""
+
+browser = shutil.which("chromium") or shutil.which("chromium-browser")
+if not browser:
+    pathlib.Path(os.environ["SKIP_FILE"]).write_text("there's no Chromium to draw the sheets")
+    sys.exit(0)
+
+# Every size of scarf at every grade, with the yarns taking turns.
+names = []
+for seed, (grade, message) in enumerate((g, m) for g in GRADES for m in MESSAGES):
+    yarn = YARNS[seed % len(YARNS)]
+    puzzle, answer = (f"{grade}-{len(message)}-{yarn}-{sheet}.svg" for sheet in ["puzzle", "answer"])
+    options = ["-g", grade, "-m", message, "-s", str(seed), "-y", yarn, "-o", puzzle, "-a", answer]
+    subprocess.run([os.environ["PROGRAM"], *options], check=True)
+    names += [puzzle, answer]
+
+page = pathlib.Path("sheets.html").resolve()
+with page.open("w", encoding="utf-8") as out:
+    out.write(f'<!doctype html><meta charset="utf-8"><script>{MEASURE}</script><div id="live"></div>')
+    for name in names:
+        svg = pathlib.Path(name).read_bytes()
+        source, data = html.escape(svg.decode()), base64.b64encode(svg).decode()
+        out.write(f'<img hidden data-source="{source}" src="data:image/svg+xml;base64,{data}">')
+
+# Chromium's sandbox doesn't run as root. It's only given the sheets that were just made.
+flags = ["--no-sandbox"] if os.geteuid() == 0 else []
+flags += ["--headless", "--disable-gpu", "--disable-background-networking", "--user-data-dir=profile"]
+drawn = subprocess.run([browser, *flags, "--dump-dom", page.as_uri()], capture_output=True, timeout=240)
+assert drawn.returncode == 0, drawn.stderr.decode()
+sheets = json.loads(html.unescape(drawn.stdout.decode().split("<body>")[1].split("</body>")[0]))
+assert len(sheets) == len(names)
+
+problems = []
+for name, sheet in zip(names, sheets):
+    assert len(sheet["knits"]) + len(sheet["purls"]) >= 220, name
+    contrast = (min(sheet["knits"]) + 0.05) / (max(sheet["purls"]) + 0.05)
+    if contrast < MIN_CONTRAST:
+        problems.append(f"{name}: knits and purls have a contrast of only {contrast:.1f}")
+
+    for at, (words, left, top, right, bottom) in enumerate(sheet["words"]):
+        if not (LEFT <= left < right <= RIGHT and TOP <= top < bottom <= BOTTOM):
+            problems.append(f"{name}: {words!r} isn't inside the border")
+        for other, other_left, other_top, other_right, other_bottom in sheet["words"][:at]:
+            if left < other_right and other_left < right and top < other_bottom and other_top < bottom:
+                problems.append(f"{name}: {words!r} runs into {other!r}")
+
+sys.exit("\n".join(problems) or None)
