@@ -147,7 +147,10 @@ fn reasoning(scarf: Scarf) -> List<Text> {
 fn explain(layout: Layout, step: Step) -> Text {
   daisies =
     step.daisies.map(cell => "row {layout.row_of(cell) + 1}, column {layout.column_of(cell) + 1}")
-  found = step.found
+
+  // A stitch that lies beside both daisies can be found twice.
+  found = Set.of(step.found)
+    .keys()
     .sorted_by(term => term.slot)
     .map(
       term => "{term.slot / stitches_per_letter + 1}.{term.slot % stitches_per_letter + 1} is a {term.stitch}"

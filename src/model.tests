@@ -190,11 +190,7 @@ fn take_step(edit purls: List<Bool?>, daisies: [Daisy], step: Str) {
   }
 }
 
-test "on the printed sheets, each step follows from those before, and they finish the message" (
-  message: Message,
-  grade: Grade,
-  seed: u32,
-) {
+fn follow_the_answer(message: Message, grade: Grade, seed: u32) {
   var rng = random.new(seed)
   scarf = design(message, grade, edit rng)
   edition = Edition { seed, grade, yarn: :moss, border: :vine }
@@ -220,6 +216,18 @@ test "on the printed sheets, each step follows from those before, and they finis
   for step in paragraphs[1..] { take_step(edit purls, daisies_of(puzzle), step) }
   expect not purls.has(none)
   expect spell(purls).trim() == message_on(answer)
+}
+
+test "on the printed sheets, each step follows from those before, and they finish the message" (
+  message: Message,
+  grade: Grade,
+  seed: u32,
+) {
+  follow_the_answer(message, grade, seed)
+}
+
+test "a stitch that lies beside both of a step's daisies is given once" {
+  follow_the_answer([2, 0, 0, 0, 0, 0], :expert, 3)
 }
 
 test "a finished scarf is in one piece, and no daisy is on an edge, in a cable or by another" (
