@@ -38,15 +38,10 @@ pub fn is_in_one_piece(layout: Layout, marks: [Mark]) -> Bool {
   var is_reached = List.filled(marks.size, false), waiting: List<Size> = [start]
   is_reached[start] = true
   while waiting.pop() is some(cell) {
-    invariant is_reached.size == marks.size
     invariant every next in waiting { remains(marks, next) and is_reached[next] }
     invariant is_attached(layout, marks, is_reached, start)
 
     for other in layout.beside(cell) {
-      invariant is_reached.size == marks.size and is_reached[cell]
-      invariant every next in waiting { remains(marks, next) and is_reached[next] }
-      invariant is_attached(layout, marks, is_reached, start)
-
       if is_reached[other] or marks[other] is :eaten { continue }
       is_reached[other] = true
       waiting.push(other)

@@ -109,15 +109,8 @@ pub fn Layout.around(self, cell: Size) -> List<Size> {
 
   var cells = List<Size>()
   for row in max(@row_of(cell) - 1, 0)..min(@row_of(cell) + 2, @rows) {
-    invariant every found in cells { found < row * @width }
-    invariant every at in 1..cells.size { cells[at - 1] < cells[at] }
-    invariant every near in 0..@size() {
-      if touch(self, cell, near) and near / @width < row { cells.has(near) }
-    }
-
     for column in max(@column_of(cell) - 1, 0)..min(@column_of(cell) + 2, @width) {
       invariant every found in cells { found < row * @width + column }
-      invariant every at in 1..cells.size { cells[at - 1] < cells[at] }
       invariant every near in 0..@size() {
         if touch(self, cell, near)
             and (near / @width < row or near / @width == row and near % @width < column) {
