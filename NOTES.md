@@ -5,6 +5,10 @@
   characters, which is what fits on one A4 page in stitches large enough for a pencil.
 - An ordinary cable crosses stitches before they're worked, which wouldn't move the message along
   the yarn. So the answer sheet has the knitter cross them just after they're worked.
+- Should a hidden length stay hidden from someone who knows how scarves are made? The lengths on
+  offer can run past the longest repeat, so "46 to 50" means 46 to anyone who knows the limit. And
+  if only three are offered, as for "a a a a", it's the middle one. The sheet says neither. Mending
+  this (rule 4) would change scarves that people already have (rule 7), so it's left as it is.
 
 ## Rules that must always hold
 1. My scarf has exactly one mending, and it spells the message that was knitted in.

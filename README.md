@@ -26,20 +26,36 @@ Open a sheet in a browser to print it. It shrinks a little to fit US Letter.
 | expert | Compare two daisies, when neither is enough alone. The length is hidden too | 3 over 3 |
 
 ## How sure it is
+The proofs are about the scarf as data. They stop where it's drawn or put into words, and they don't
+say that a run finishes.
+
 **Proved**
 - Whatever the solver finds is the only mending that the stitches, daisies and lengths allow. It
   knows nothing about words.
+- Each step of the reasoning follows from the surviving stitches, the steps before it, and the one
+  or two daisies that it names. After the last step, only the message is left.
+- A daisy counts each cell that touches it, once, and no other.
+- Without cables, the yarn starts at the bottom right, and runs unbroken through each row in turn.
 - No two letters share a pattern.
+- Once a seed is given, the scarf is made without the clock or any other source of chance.
 
 **Checked on every scarf,** with a proof that no scarf can be made without the check
 - The message mends it, and the solver finishes it. So it has exactly one mending.
-- The solver's hardest deduction is the grade's.
+- Its reasoning uses the grade's deduction, and no harder one.
+- The holes don't cut it in two.
 
 **Only tested**
-- The proofs share their idea of turns, cables and a daisy's neighbors with the code. Those are
-  tested against a separate brute-force model, as is the fact that a lower grade's deductions
-  aren't enough.
-- The pictures. Tests read the stitches back from both sheets, knit the written rows on simulated
-  needles, and measure the contrast of knits and purls in gray. Nobody has tried it with real wool.
-- That a seed always gives the same scarf.
+- What a cable does, and which rows show their stitches reversed. The proofs share those ideas with
+  the code, so they're tested against a separate brute-force model. So is the fact that a lower
+  grade's deductions aren't enough.
+- The puzzle sheet. Tests read back its stitches, daisies, cables, lengths, arrows, key, sampler and
+  rules. It's drawn from the puzzle alone, which holds neither the message nor the eaten stitches.
+- The answer sheet. Tests knit the written rows on simulated needles, compare that with the chart,
+  and follow the printed steps with the model. Nobody has tried it with real wool.
+- Black and white. Tests measure the colors that each sheet draws with. test/print.py has Chromium
+  draw both, measures every stitch in gray and looks for words that collide. It goes by the fonts
+  that are installed, and is skipped if there's no Chromium.
+- That later versions give a seed the same scarf. The sayings are pinned, and so are 224 scarves,
+  with every length of message at every grade.
+- That every daisy is needed, and is clear of the edges, the cables and other daisies.
 - That a scarf is found at all. If the search ever gives up, it says so and exits with 1.
