@@ -23,3 +23,9 @@ code=0
 [ $code = 2 ]
 [ ! -s out ]
 grep -q 'a scarf holds 45' err
+
+# The answer doesn't take the place of a puzzle that the shell is saving.
+code=0
+"$PROGRAM" --seed 1 --answer both.svg > both.svg 2> err || code=$?
+[ $code = 2 ]
+grep -q 'need different files' err
