@@ -33,5 +33,6 @@
 - The holes never cut the scarf in two.
 - Easy and medium scarves get short sayings, and hard and expert ones get long sayings.
 - The seed picks the border, and the yarn unless `--yarn` does. The yarn doesn't change the puzzle.
-- The puzzle and the answer can't be saved to one file. The puzzle is saved first.
+- The puzzle and the answer can't go to one file or pipe, even if the puzzle is printed to it. The
+  puzzle is saved first.
 - The exit code is 2 for a bad option or message, and 3 if a sheet can't be written.

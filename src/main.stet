@@ -56,9 +56,9 @@ fn explain(problem: MessageError) -> Text {
 fn save_sheet(path: Path?, svg: Str) { io.save_or_print(path, add => add(svg)) }
 
 fn refuse_same_file(out: Path?, answer: Path?) {
-  if out is some(first) and answer is some(second) and io.is_same_file(first, second) {
-    fail OneFileForBoth {}
-  }
+  // A puzzle that's printed goes somewhere too, which may be a file that the shell has opened.
+  puzzle: Path = out else "/dev/stdout"
+  if answer is some(path) and io.is_same_file(puzzle, path) { fail OneFileForBoth {} }
 }
 
 fn run(options: Options) uses Random.below, files, Stdout {

@@ -6,6 +6,9 @@ import os, pathlib, subprocess, sys, tempfile
 COMMAND = [os.environ["PROGRAM"], "--seed", "1"]
 REFUSAL = b"moths: the puzzle and the answer need different files\n"
 
+# Stet's runtime says this in a build for testing.
+NOTICE = b"A saved file had other names (hard links), which still have the old contents. (said once an hour)\n"
+
 # Each name, and the place that it leads to. Standard output is a pipe or the file `printed`.
 PLACES = {
     "new": "new",
@@ -41,7 +44,7 @@ def run(out, answer, is_piped):
         done = subprocess.run(COMMAND + options, cwd=folder, stdout=stdout, stderr=subprocess.PIPE)
 
     held = {file.name: file.read_bytes() for file in folder.iterdir() if not file.is_symlink()}
-    return done.returncode, done.stderr, {**held, "stdout": done.stdout or b""}
+    return done.returncode, done.stderr.replace(NOTICE, b""), {**held, "stdout": done.stdout or b""}
 
 
 subprocess.run(COMMAND + ["--out", "puzzle.svg", "--answer", "answer.svg"], check=True)
