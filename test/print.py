@@ -58,6 +58,11 @@ for seed, (grade, message) in enumerate((g, m) for g in GRADES for m in MESSAGES
     subprocess.run([os.environ["PROGRAM"], *options], check=True)
     names += [puzzle, answer]
 
+# A Linux machine that has none of the fonts that a sheet names uses this one.
+svg = pathlib.Path("expert-16-charcoal-puzzle.svg").read_text()
+pathlib.Path("fallback.svg").write_text(svg.replace('font-family="Georgia,', 'font-family="DejaVu Serif,'))
+names.append("fallback.svg")
+
 page = pathlib.Path("sheets.html").resolve()
 with page.open("w", encoding="utf-8") as out:
     out.write(f'<!doctype html><meta charset="utf-8"><script>{MEASURE}</script><div id="live"></div>')
