@@ -6,10 +6,12 @@ import base64, html, json, os, pathlib, shutil, subprocess, sys
 YARNS = ["cranberry", "indigo", "moss", "heather", "teal", "cinnamon", "charcoal"]
 GRADES = ["easy", "medium", "hard", "expert"]
 MESSAGES = ["Hi", "You are a marvel", "A cup of tea and a warm cat", "W" * 45]
+# The sheet's own fonts, and then some that a browser may use if it has none of those.
+FONTS = ["", "DejaVu Serif", "DejaVu Sans", "Liberation Sans"]
 MIN_CONTRAST = 4.5  # between the darkest knit and the palest purl on a sheet
 LEFT, TOP, RIGHT, BOTTOM = 165, 165, 1935, 2805  # the inside of the border
 
-MEASURE = """
+MEASURE = f"const fonts = {json.dumps(FONTS)};" + """
 const linear = level => ((level / 255 + 0.055) / 1.055) ** 2.4;
 
 // Returns the median brightness in the middle of a stitch's square, which ignores thin outlines.
@@ -25,6 +27,16 @@ function brightness(paper, stitch) {
   return grays.sort((a, b) => a - b)[grays.length >> 1];
 }
 
+// Returns each line of text with its box, when the sheet is set in this font.
+function boxes_in(sheet, font) {
+  sheet.style.fontFamily = font;
+  return [...sheet.querySelectorAll("text")].map(text => {
+    const box = text.getBoundingClientRect();
+    const spare = box.height / 8;  // A line's box is taller than its letters.
+    return [text.textContent, box.left, box.top + spare, box.right, box.bottom - spare];
+  });
+}
+
 // The picture gives the pixels, and a live copy of the same size says where things are.
 function measure(picture) {
   const paper = new OffscreenCanvas(2100, 2970).getContext("2d", { willReadFrequently: true });
@@ -33,11 +45,7 @@ function measure(picture) {
   live.innerHTML = picture.dataset.source;
   live.firstElementChild.style = "position: fixed; left: 0; top: 0; width: 2100px; height: 2970px";
   const all = name => [...live.querySelectorAll(`use[x][href^="#${name}"]`)].map(it => brightness(paper, it));
-  const words = [...live.querySelectorAll("text")].map(text => {
-    const box = text.getBoundingClientRect();
-    const spare = box.height / 8;  // A line's box is taller than its letters.
-    return [text.textContent, box.left, box.top + spare, box.right, box.bottom - spare];
-  });
+  const words = fonts.map(font => boxes_in(live.firstElementChild, font));
   return { knits: all("knit"), purls: all("purl"), words };
 }
 
@@ -57,11 +65,6 @@ for seed, (grade, message) in enumerate((g, m) for g in GRADES for m in MESSAGES
     options = ["-g", grade, "-m", message, "-s", str(seed), "-y", yarn, "-o", puzzle, "-a", answer]
     subprocess.run([os.environ["PROGRAM"], *options], check=True)
     names += [puzzle, answer]
-
-# A Linux machine that has none of the fonts that a sheet names uses this one.
-svg = pathlib.Path("expert-16-charcoal-puzzle.svg").read_text()
-pathlib.Path("fallback.svg").write_text(svg.replace('font-family="Georgia,', 'font-family="DejaVu Serif,'))
-names.append("fallback.svg")
 
 page = pathlib.Path("sheets.html").resolve()
 with page.open("w", encoding="utf-8") as out:
@@ -86,11 +89,13 @@ for name, sheet in zip(names, sheets):
     if contrast < MIN_CONTRAST:
         problems.append(f"{name}: knits and purls have a contrast of only {contrast:.1f}")
 
-    for at, (words, left, top, right, bottom) in enumerate(sheet["words"]):
-        if not (LEFT <= left < right <= RIGHT and TOP <= top < bottom <= BOTTOM):
-            problems.append(f"{name}: {words!r} isn't inside the border")
-        for other, other_left, other_top, other_right, other_bottom in sheet["words"][:at]:
-            if left < other_right and other_left < right and top < other_bottom and other_top < bottom:
-                problems.append(f"{name}: {words!r} runs into {other!r}")
+    for font, lines in zip(FONTS, sheet["words"]):
+        where = f"{name} in {font or 'its own font'}"
+        for at, (words, left, top, right, bottom) in enumerate(lines):
+            if not (LEFT <= left < right <= RIGHT and TOP <= top < bottom <= BOTTOM):
+                problems.append(f"{where}: {words!r} isn't inside the border")
+            for other, other_left, other_top, other_right, other_bottom in lines[:at]:
+                if left < other_right and other_left < right and top < other_bottom and other_top < bottom:
+                    problems.append(f"{where}: {words!r} runs into {other!r}")
 
 sys.exit("\n".join(problems) or None)
