@@ -53,8 +53,10 @@ say that a run finishes.
 - The answer sheet. Tests knit the written rows on simulated needles, compare that with the chart,
   and follow the printed steps with the model. Nobody has tried it with real wool.
 - Black and white. Tests measure the colors that each sheet draws with. test/print.py has Chromium
-  draw both, measures every stitch in gray and looks for words that collide. It goes by the fonts
-  that are installed, and is skipped if there's no Chromium.
+  draw both and measures every stitch in gray. It's skipped if there's no Chromium.
+- That the words fit. test/print.py looks for any that collide or cross the border, in the sheet's
+  font and three that a browser may fall back on, where they're installed. Georgia, which is the
+  first choice, hasn't been measured. An old browser may let a wide font run into the border.
 - That later versions give a seed the same scarf. The sayings are pinned, and so are 224 scarves,
   with every length of message at every grade.
 - That every daisy is needed, and is clear of the edges, the cables and other daisies.

@@ -17,6 +17,10 @@ pub const bottom = 2780
 const print_style: Html =
   `<style>@page { margin: 0 } @media print { :root { width: 100vw; height: 100vh } }</style>`
 
+// A browser that has none of our fonts picks its own, which may be a quarter wider. This scales any
+// font until its small letters are as high as those of Times, which brings it near their width too.
+const font_style: Html = `<style>text { font-size-adjust: 0.46 }</style>`
+
 // What a puzzle and its answer have in common, so that they can be told to be a pair.
 pub data Edition { seed: Size, grade: Grade, yarn: Yarn, border: Border }
 
@@ -26,7 +30,7 @@ pub fn sheet(edition: Edition, remark: Str, parts: [Html]) -> Text {
   svg: Html = """
     <svg xmlns="http://www.w3.org/2000/svg" width="210mm" height="297mm" viewBox="0 0 {width} {height}" font-family="Georgia, 'Liberation Serif', 'Times New Roman', serif" fill="{yarn.ink}">
     <title>Letters the Moths Ate: {subtitle}</title>
-    {print_style}
+    {print_style}{font_style}
     {thread.definitions(yarn)}<rect width="{width}" height="{height}" fill="#fff"/>
     {embroidery.border(edition.border, yarn, width, height, 115)}{embroidery.title(width / 2, 205, yarn)}
     {embroidery.moth(292, 275, 24, 85, yarn)}{embroidery.moth(1815, 262, -32, 70, yarn)}
@@ -46,7 +50,7 @@ pub fn heading(words: Str, x: Int, y: Int, yarn: Yarn) -> Html {
 
 // Sets paragraphs in a column. `y` is the first line's baseline.
 pub fn prose(paragraphs: [Text], x: Int, y: Int, column_width: Int, font_size: Int) -> Html {
-  // SVG can't wrap text, so this goes by the average letter of the widest font that we name.
+  // SVG can't wrap text, so this goes by the average letter of a wide font, after font_style.
   max_characters = column_width * 100 / (font_size * 47)
   var lines = List<Html>(), baseline = y
   for paragraph in paragraphs {

@@ -159,7 +159,7 @@ fn daisies(puzzle: Puzzle) -> Html {
     x = left_of(puzzle.layout, cell)
     y = top_of(puzzle.layout, cell)
     parts.push("""
-      <use href="#daisy" x="{x}" y="{y}"/><text x="{x + 50}" y="{y + 71}" font-size="60" font-family="Arial, sans-serif" font-weight="bold" text-anchor="middle" fill="#000">{purls}</text>
+      <use href="#daisy" x="{x}" y="{y}"/><text x="{x + 50}" y="{y + 71}" font-size="60" font-family="Arial, sans-serif" style="font-size-adjust: none" font-weight="bold" text-anchor="middle" fill="#000">{purls}</text>
 
       """)
   }
