@@ -6,9 +6,14 @@
 - An ordinary cable crosses stitches before they're worked, which wouldn't move the message along
   the yarn. So the answer sheet has the knitter cross them just after they're worked.
 - Should a hidden length stay hidden from someone who knows how scarves are made? The lengths on
-  offer can run past the longest repeat, so "46 to 50" means 46 to anyone who knows the limit. And
-  if only three are offered, as for "a a a a", it's the middle one. The sheet says neither. Mending
-  this (rule 4) would change scarves that people already have (rule 7), so it's left as it is.
+  offer can run past the longest repeat, so "46 to 50" means 46 to anyone who knows the limit. A
+  message of 45 characters gets that on about one seed in five, and no saying does. If only three
+  are offered, as for "a a a a", it's the middle one, and "5 to 8", as for "hi hi", means 6. The
+  sheet says none of this. Mending it (rule 4) would change those scarves, which people may already
+  have (rule 7), so it's left as it is.
+- What should become of a character that can't be seen, such as a zero-width space in a pasted
+  message? It's refused like any other, so the complaint seems to read "the sampler has no , only A
+  to Z". It could be named by its number, or dropped.
 
 ## Rules that must always hold
 1. My scarf has exactly one mending, and it spells the message that was knitted in.

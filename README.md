@@ -45,6 +45,8 @@ say that a run finishes.
 - The holes don't cut it in two.
 
 **Only tested**
+- That the stitches spell what you typed. The proofs start from the stitches that the message was
+  turned into, and would hold even if those were the wrong ones.
 - What a cable does, and which rows show their stitches reversed. The proofs share those ideas with
   the code, so they're tested against a separate brute-force model. So is the fact that a lower
   grade's deductions aren't enough.
@@ -60,4 +62,5 @@ say that a run finishes.
 - That later versions give a seed the same scarf. The sayings are pinned, and so are 224 scarves,
   with every length of message at every grade.
 - That every daisy is needed, and is clear of the edges, the cables and other daisies.
+- That the answer never lands on top of the puzzle, whatever the two files are called.
 - That a scarf is found at all. If the search ever gives up, it says so and exits with 1.
