@@ -1,35 +1,32 @@
 # Notes
 
 ## Open questions about the spec
-- The spec sets no longest message, but a sheet has to be printable. A message may have 45
-  characters, which is what fits on one A4 page in stitches large enough for a pencil.
-- An ordinary cable crosses stitches before they're worked, which wouldn't move the message along
-  the yarn. So the answer sheet has the knitter cross them just after they're worked.
-- Should a hidden length stay hidden from someone who knows how scarves are made? The lengths on
-  offer can run past the longest repeat, so "46 to 50" means 46 to anyone who knows the limit. A
-  message of 45 characters gets that on about one seed in five, and no saying does. If only three
-  are offered, as for "a a a a", it's the middle one, and "5 to 8", as for "hi hi", means 6. The
-  sheet says none of this. Mending it (rule 4) would change those scarves, which people may already
-  have (rule 7), so it's left as it is.
-- What should become of a character that can't be seen, such as a zero-width space in a pasted
-  message? It's refused like any other, so the complaint seems to read "the sampler has no , only A
-  to Z". It could be named by its number, or dropped.
+None.
 
 ## Rules that must always hold
 1. My scarf has exactly one mending, and it spells the message that was knitted in.
 2. I can reach that mending by reasoning alone. I never have to guess at a word.
 3. The grade is honest: I need the deduction that it names, and never a harder one.
 4. The puzzle sheet shows all that I need, and doesn't give away an eaten stitch, the message or a
-   hidden length.
+   hidden length. That means that the sheet doesn't tell the length. Someone who knows how scarves
+   are made may still work it out from the lengths on offer.
 5. If I knit the answer sheet, I get the mended scarf, with the message along its yarn.
 6. I can tell a knit from a purl on a black and white printout.
-7. The same seed and options give me the same scarf, so I can print its answer later.
+7. The same seed and options give me the same scarf, whether or not I ask for hints, so I can print
+   its answer later.
+8. Every hint is true, and follows from the puzzle sheet and the hints before it. With carrying,
+   they finish the mending.
+9. The hints and their sheet give places, stitches and counts, and never any of the message in
+   writing.
 
 ## Other rules
 - A message is put in capitals, with single spaces and straight apostrophes. Any other character is
-  refused, and never dropped.
+  refused, and never dropped, even one that can't be seen.
 - A repeat is the message and one space. One with fewer than five letters gets more spaces.
 - As in a knitting chart, row 1 is at the bottom and runs from right to left.
+- Columns count from the left, and are numbered on the puzzle and on the answer's chart.
+- A cable's stitches are crossed after they're worked. Its cord and its stitches are both plain to
+  see, even in charcoal.
 - A hidden length is one of five in a row. There are fewer if the message repeats within itself, as
   "ho ho ho" does, since a length that would fit too is never offered.
 - The scarf's size goes by the longest length on offer.
@@ -38,6 +35,21 @@
 - The holes never cut the scarf in two.
 - Easy and medium scarves get short sayings, and hard and expert ones get long sayings.
 - The seed picks the border, and the yarn unless `--yarn` does. The yarn doesn't change the puzzle.
-- The puzzle and the answer can't go to one file or pipe, even if the puzzle is printed to it. The
-  puzzle is saved first.
-- The exit code is 2 for a bad option or message, and 3 if a sheet can't be written.
+- A hint's place is where a stitch lies on the sheet, with cables crossed. A stitch such as 4.2 is
+  given as it was worked. The hints are numbered from 1, in this order:
+  1. For each wrong length on offer, shortest first, two places that disagree. The second is the
+     first survivor along the yarn that disagrees with an earlier copy, and the first is the
+     earliest such copy.
+  2. The length, and the first stitch of every later repeat, eaten or not.
+  3. Every stitch with no surviving copy, in order.
+  4. For each of the answer sheet's steps, its daisies, and then what it gives.
+  5. How many purls each letter of the repeat has, spaces included.
+- `--hint` needs `--seed`, and can't go with an option that saves a sheet. If there's no such hint,
+  the complaint says how many there are.
+- The hint sheet is one page, with the hints one under another. Above them it explains "4.2", and
+  works a turned row, a cable and a daisy if the scarf has them, and for expert a pair of daisies.
+  Those pictures are invented, and owe nothing to the message.
+- No two sheets can go to one file or pipe, even if the puzzle is printed to it. The puzzle is saved
+  first, then the answer, and the hint sheet last.
+- The exit code is 2 for a bad option, message or hint number, and 3 if a sheet or a hint can't be
+  written.
