@@ -1,6 +1,7 @@
 // The answer: the message, and a chart and written rows from which the scarf can be knitted.
 import markup
 import ./knitting { Layout, is_turned }
+import ./names { findings, place_name }
 import ./page { Edition }
 import ./sampler { stitches_per_letter }
 import ./scarf { Scarf }
@@ -145,15 +146,6 @@ fn reasoning(scarf: Scarf) -> List<Text> {
 }
 
 fn explain(layout: Layout, step: Step) -> Text {
-  daisies =
-    step.daisies.map(cell => "row {layout.row_of(cell) + 1}, column {layout.column_of(cell) + 1}")
-
-  // A stitch that lies beside both daisies can be found twice.
-  found = Set.of(step.found)
-    .keys()
-    .sorted_by(term => term.slot)
-    .map(
-      term => "{term.slot / stitches_per_letter + 1}.{term.slot % stitches_per_letter + 1} is a {term.stitch}"
-    )
-  "At {daisies.join(" and ")}: {found.join(", ")}."
+  daisies = step.daisies.map(cell => place_name(layout, cell))
+  "At {daisies.join(" and ")}: {findings(step.found)}."
 }
