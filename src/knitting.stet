@@ -45,6 +45,12 @@ pub fn Layout.yarn_position(self, cell: Size) -> Size {
   row * @width + if is_turned(row) { column } else { @width - 1 - column }
 }
 
+// Returns the cells in the order that their stitches were worked.
+pub fn Layout.along_the_yarn(self) -> List<Size> {
+  cells: List<Size> = List.filled_by(@size(), cell => cell)
+  cells.sorted_by(cell => @yarn_position(cell))
+}
+
 // Without cables, the yarn starts at the bottom right, and each stitch lies against the one before.
 pub proof fn the_yarn_is_unbroken(layout: Layout, a: Size, b: Size) {
   require layout.cables.size == 0 and a < layout.size() and b < layout.size()

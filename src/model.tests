@@ -3,6 +3,7 @@
 import random
 import ./answer_sheet
 import ./design { design }
+import ./hints { hints_for }
 import ./knitting { Layout }
 import ./page { Edition }
 import ./puzzle { Puzzle }
@@ -166,9 +167,8 @@ fn spell(purls: [Bool?]) -> Text {
   letters
 }
 
-// Takes a step such as "At row 2, column 2 and row 6, column 8: 1.5 is a knit, 4.2 is a purl."
-fn take_step(edit purls: List<Bool?>, daisies: [Daisy], step: Str) {
-  (places, some(findings)) = step.cut(':') else panic("a step has two parts")
+// Takes a step, given as "row 2, column 2 and row 6, column 8" and "1.5 is a knit, 4.2 is a purl."
+fn take_step(edit purls: List<Bool?>, daisies: [Daisy], places: Str, findings: Str) {
   named = places.split_text(" and ").map(place => {
     daisies.first_where(daisy => numbers_in(place) == [daisy.row, daisy.column])
       else panic("there's no daisy at {place}")
@@ -213,7 +213,11 @@ fn follow_the_answer(message: Message, grade: Grade, seed: u32) {
       "The repeat has {letters} letters, and each of its stitches survives somewhere."
     }
 
-  for step in paragraphs[1..] { take_step(edit purls, daisies_of(puzzle), step) }
+  for step in paragraphs[1..] {
+    (places, some(findings)) = step.cut(':') else panic("a step has two parts")
+    take_step(edit purls, daisies_of(puzzle), places, findings)
+  }
+
   expect not purls.has(none)
   expect spell(purls).trim() == message_on(answer)
 }
@@ -228,6 +232,99 @@ test "on the printed sheets, each step follows from those before, and they finis
 
 test "a stitch that lies beside both of a step's daisies is given once" {
   follow_the_answer([2, 0, 0, 0, 0, 0], :expert, 3)
+  follow_the_hints([2, 0, 0, 0, 0, 0], :expert, 3)
+}
+
+// Returns the cell that holds the stitch at this place along the yarn.
+fn cell_at(loops: [Loop], position: Int) -> Size {
+  loops.find_where(it => it.position == position) else panic("the yarn is shorter than that")
+}
+
+fn place_at(layout: Layout, position: Int) -> Text {
+  cell = cell_at(loops_of(layout), position)
+  "row {cell / layout.width + 1}, column {cell % layout.width + 1}"
+}
+
+// Returns the first place along the yarn that disagrees with a copy, after the earliest such copy.
+fn first_disagreement(puzzle: Puzzle, letters: Int) -> Text {
+  loops = loops_of(puzzle.layout)
+  purls: List<Bool?> = List.filled_by(loops.size, position => {
+    cell = cell_at(loops, position)
+    :whole(stitch) = puzzle.marks[cell] else return none
+    (stitch == :purl) != loops[cell].is_reversed
+  })
+
+  for later, survivor in purls {
+    is_purl = survivor else continue
+    for earlier in 0..later {
+      if (later - earlier) % (5 * letters) == 0 and purls[earlier] == (not is_purl) {
+        return "{place_at(puzzle.layout, earlier)} disagrees with {place_at(puzzle.layout, later)}"
+      }
+    }
+  }
+
+  panic("{letters} letters would fit")
+}
+
+// Works out from the puzzle sheet what each hint has to say, and mends the scarf by them.
+fn follow_the_hints(message: Message, grade: Grade, seed: u32) {
+  var rng = random.new(seed)
+  scarf = design(message, grade, edit rng)
+  edition = Edition { seed, grade, yarn: :moss, border: :vine }
+  puzzle = puzzle_on(puzzle_sheet.draw(scarf.puzzle, edition))
+  var expected = List<Text>(), lengths_left = List<Int>()
+  for length in puzzle.shortest..=puzzle.longest {
+    if gather(puzzle, length) is none {
+      expected.push("Not {length} letters: {first_disagreement(puzzle, length)}.")
+    } else {
+      lengths_left.push(length)
+    }
+  }
+
+  [letters] = lengths_left else panic("one length is left")
+  var starts = List<Text>()
+  for position in 1..puzzle.marks.size {
+    if position % (5 * letters) == 0 { starts.push(place_at(puzzle.layout, position)) }
+  }
+
+  expected.push("The repeat has {letters} letters, and starts again at {starts.join("; ")}.")
+
+  var purls = gather(puzzle, letters) else panic("that length fits"), gaps = List<Text>()
+  for letter in 1..=letters {
+    for at in 1..=5 {
+      if purls[5 * (letter - 1) + at - 1] is none { gaps.push("{letter}.{at}") }
+    }
+  }
+
+  left = if gaps.is_empty() { "no gaps" } else { "gaps at {gaps.join(", ")}" }
+  expected.push("Carrying leaves {left}.")
+
+  for step in paragraphs_under(answer_sheet.draw(scarf, edition), "How it was mended")[1..] {
+    (places, some(findings)) = step.trim_prefix("At ").cut_text(": ") else panic("it has two parts")
+    take_step(edit purls, daisies_of(puzzle), places, findings)
+    start = if places.contains(" and ") { "Compare the daisies" } else { "Look at the daisy" }
+    expected.push("{start} at {places}.")
+    expected.push(findings)
+  }
+
+  expect spell(purls) == sampler.text_of(message)
+  counts = purls.chunks(5).map(letter => "{letter.count(is_purl => is_purl == true)}")
+  expected.push("Purls in each letter: {counts.join(" ")}.")
+
+  expect hints_for(scarf).map(hint => hint.words(puzzle.layout)) == expected
+}
+
+test "each hint follows from the puzzle sheet and those before, and they finish the message" (
+  message: Message,
+  grade: Grade,
+  seed: u32,
+) {
+  follow_the_hints(message, grade, seed)
+}
+
+test "hints are right for the shortest, longest and most repetitive messages" {
+  typed = each("a", "ho ho ho", "a a a a", "hi hi", "?".repeat(45))
+  follow_the_hints(sampler.read_message(typed), each(Grade.all), 3)
 }
 
 test "a finished scarf is in one piece, and no daisy is on an edge, in a cable or by another" (

@@ -1,0 +1,104 @@
+// Hints for a stuck solver, in an order in which each follows from the puzzle and those before it.
+import ./knitting { Layout }
+import ./names { findings, place_name, slot_name }
+import ./puzzle { Puzzle }
+import ./sampler { stitches_per_letter }
+import ./scarf { Scarf }
+import ./tally { Term }
+
+// Two surviving cells that would be copies at some length, but weren't worked alike.
+pub data Clash { earlier: Size, later: Size }
+
+// A hint has only places, stitches and counts, so it can't put the message in writing.
+pub type Hint =
+  | wrong_length(letters: Size, Clash)
+  | length(letters: Size, starts: List<Size>)  // with the first cell of each later repeat
+  | gaps(slots: List<Size>)
+  | daisies(cells: List<Size>)
+  | stitches(found: List<Term>)
+  | purl_counts(by_letter: List<Size>)
+
+pub fn hints_for(scarf: Scarf) -> List<Hint> {
+  puzzle = scarf.puzzle
+  var hints = List<Hint>()
+  for letters in puzzle.shortest..puzzle.longest + 1 {
+    if letters == scarf.message.size { continue }
+    clash = first_clash(puzzle, letters * stitches_per_letter)
+      else panic("the survivors rule out every length but the message's")
+    hints.push(:wrong_length(letters, clash))
+  }
+
+  hints.push(:length(scarf.message.size, later_starts(puzzle.layout, scarf.repeat.size)))
+  hints.push(:gaps(lost_slots(puzzle, scarf.repeat.size)))
+  for step in scarf.steps {
+    hints.push(:daisies(step.daisies))
+    hints.push(:stitches(step.found))
+  }
+
+  by_letter = scarf.repeat.chunks(stitches_per_letter)
+  hints.push(:purl_counts(by_letter.map(letter => letter.count(stitch => stitch == :purl))))
+  hints
+}
+
+// Finds the first survivor along the yarn that disagrees with a copy, and the earliest such copy.
+fn first_clash(puzzle: Puzzle, repeat_size: Size) -> Clash? {
+  require repeat_size > 0
+
+  cells = puzzle.layout.along_the_yarn()
+  for at, later in cells {
+    for earlier in cells[..at] {
+      if disagree(puzzle, repeat_size, earlier, later) { return Clash { earlier, later } }
+    }
+  }
+
+  none
+}
+
+fn disagree(puzzle: Puzzle, repeat_size: Size, a: Size, b: Size) -> Bool {
+  require repeat_size > 0
+
+  layout = puzzle.layout
+  puzzle.marks[a] is :whole(first)
+    and puzzle.marks[b] is :whole(second)
+    and layout.slot_of(a, repeat_size) == layout.slot_of(b, repeat_size)
+    and layout.facing(a, first) != layout.facing(b, second)
+}
+
+fn later_starts(layout: Layout, repeat_size: Size) -> List<Size> {
+  require repeat_size > 0
+
+  layout.along_the_yarn()
+    .filter(cell => layout.yarn_position(cell) > 0 and layout.slot_of(cell, repeat_size) == 0)
+}
+
+// Returns the stitches of the repeat that have no surviving copy.
+fn lost_slots(puzzle: Puzzle, repeat_size: Size) -> List<Size> {
+  require repeat_size > 0
+
+  var survives = List.filled(repeat_size, false)
+  for cell, mark in puzzle.marks {
+    if mark is :whole(_) { survives[puzzle.layout.slot_of(cell, repeat_size)] = true }
+  }
+
+  slots: List<Size> = List.filled_by(repeat_size, slot => slot)
+  slots.filter(slot => not survives[slot])
+}
+
+pub fn Hint.words(self, layout: Layout) -> Text {
+  match self {
+    :wrong_length(letters, clash) =>
+      "Not {letters} letters: {places(layout, [clash.earlier, clash.later], " disagrees with ")}."
+    :length(letters, starts) =>
+      "The repeat has {letters} letters, and starts again at {places(layout, starts, "; ")}."
+    :gaps(slots) if slots.is_empty() => "Carrying leaves no gaps."
+    :gaps(slots) => "Carrying leaves gaps at {slots.map(slot_name).join(", ")}."
+    :daisies(cells) if cells.size == 1 => "Look at the daisy at {place_name(layout, cells[0])}."
+    :daisies(cells) => "Compare the daisies at {places(layout, cells, " and ")}."
+    :stitches(found) => "{findings(found)}."
+    :purl_counts(counts) => "Purls in each letter: {counts.map(count => "{count}").join(" ")}."
+  }
+}
+
+fn places(layout: Layout, cells: [Size], separator: Str) -> Text {
+  cells.map(cell => place_name(layout, cell)).join(separator)
+}
