@@ -7,10 +7,10 @@ import ./scarf { Scarf }
 import ./tally { Term }
 
 // Two surviving cells that would be copies at some length, but weren't worked alike.
-pub data Clash { earlier: Size, later: Size }
+data Clash { earlier: Size, later: Size }
 
 // A hint has only places, stitches and counts, so it can't put the message in writing.
-pub type Hint =
+type Hint =
   | wrong_length(letters: Size, Clash)
   | length(letters: Size, starts: List<Size>)  // with the first cell of each later repeat
   | gaps(slots: List<Size>)
@@ -18,7 +18,7 @@ pub type Hint =
   | stitches(found: List<Term>)
   | purl_counts(by_letter: List<Size>)
 
-pub fn hints_for(scarf: Scarf) -> List<Hint> {
+fn hints_for(scarf: Scarf) -> List<Hint> {
   puzzle = scarf.puzzle
   var hints = List<Hint>()
   for letters in puzzle.shortest..puzzle.longest + 1 {
@@ -84,7 +84,16 @@ fn lost_slots(puzzle: Puzzle, repeat_size: Size) -> List<Size> {
   slots.filter(slot => not survives[slot])
 }
 
-pub fn Hint.words(self, layout: Layout) -> Text {
+// Returns each hint as it's printed, such as "10 of 25: 14.5 is a purl."
+pub fn lines_for(scarf: Scarf) -> List<Text> {
+  hints = hints_for(scarf)
+  List.filled_by(
+    hints.size,
+    at => "{at + 1} of {hints.size}: {hints[at].words(scarf.puzzle.layout)}",
+  )
+}
+
+fn Hint.words(self, layout: Layout) -> Text {
   match self {
     :wrong_length(letters, clash) =>
       "Not {letters} letters: {places(layout, [clash.earlier, clash.later], " disagrees with ")}."

@@ -5,6 +5,7 @@ import system
 import ./answer_sheet
 import ./design
 import ./embroidery { Border }
+import ./hints
 import ./page { Edition }
 import ./puzzle_sheet
 import ./sampler { MessageError }
@@ -20,7 +21,11 @@ data Options {
   yarn: Yarn?,           // the colors, where charcoal is black and white
   out: cli.File?,        // save the puzzle here, and don't print it
   answer: cli.File?,     // save the answer sheet here
+  hint: Text?,           // print hint N in place of the puzzle, counting from 1
 }
+  where hint is none or seed is not none, "--hint needs the scarf's number, as --seed",
+    hint is none or out is none and answer is none,
+    "--hint can't go with an option that saves a sheet"
 
 Options is cli.Cli {
   message as "-m --message TEXT",
@@ -28,13 +33,15 @@ Options is cli.Cli {
   seed as "-s --seed",
   yarn as "-y --yarn",
   out as "-o --out",
-  answer as "-a --answer"
+  answer as "-a --answer",
+  hint as "--hint N"
 }
 
 // A random seed is short enough to copy from a printed sheet.
 const random_seeds = 1_000_000
 
 type OneFileForBoth {}
+type NoSuchHint { typed: Text, count: Size }
 
 fn edition_for(seed: Size, grade: Grade, yarn: Yarn?) -> Edition {
   var rng = random.new(seed)
@@ -50,6 +57,15 @@ fn explain(problem: MessageError) -> Text {
       "the message has {size} characters, and a scarf holds {sampler.max_characters}"
     :not_in_sampler(character) =>
       "the sampler has no {character}, only A to Z, spaces and . , ' ! ?"
+  }
+}
+
+// The number is read here, so that even one too large for an Int is told how many hints there are.
+fn print_hint(lines: [Text], typed: Str) {
+  if typed.to_int() is some(number) and 1 <= number <= lines.size {
+    io.write_stdout("{lines[number - 1]}\n")
+  } else {
+    fail NoSuchHint { typed, count: lines.size }
   }
 }
 
@@ -78,6 +94,7 @@ fn run(options: Options) uses Random.below, files, Stdout {
   }
 
   scarf = design.design(message, options.grade, edit rng)
+  if options.hint is some(typed) { return print_hint(hints.lines_for(scarf), typed) }
 
   out = options.out?.path()
   answer = options.answer?.path()
@@ -99,6 +116,8 @@ fn main() -> u8 {
     return match e {
       MessageError(problem) => report(2, explain(problem))
       OneFileForBoth(_) => report(2, "the puzzle and the answer need different files")
+      NoSuchHint(hint) =>
+        report(2, "there's no hint {hint.typed}: this scarf has {hint.count}, numbered from 1")
       design.NoScarfFound(_) =>
         report(1, "no {options.grade} scarf was found for this message, so try another seed")
       io.Error(reason) => report(3, "{reason}")

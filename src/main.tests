@@ -81,6 +81,60 @@ test "an answer that's printed later is the answer to that puzzle" with scenario
   })
 }
 
+test "--hint prints one line in place of the puzzle" with scenarios {
+  expert = "--grade expert --seed 7"
+  (options, line): (Text, Text) = each(
+    (
+      "--grade hard --seed 21 --hint 4",
+      "4 of 21: Not 32 letters: row 1, column 14 disagrees with row 11, column 6.",
+    ),
+    (
+      "--grade hard --seed 36 --hint 5",
+      "5 of 23: The repeat has 43 letters, and starts again at row 11, column 7; row 22, column 11.",
+    ),
+    ("--seed 7 --hint 2", "2 of 3: Carrying leaves no gaps."),
+    ("--message Hi --grade medium --seed 3 --hint 9", "9 of 9: Purls in each letter: 1 2 0 0 0."),
+    (
+      "{expert} --hint 1",
+      "1 of 25: Not 30 letters: row 1, column 19 disagrees with row 8, column 12.",
+    ),
+    (
+      "{expert} --hint 5",
+      "5 of 25: The repeat has 31 letters, and starts again at row 8, column 16; row 16, column 11; row 24, column 6.",
+    ),
+    ("{expert} --hint 7", "7 of 25: Look at the daisy at row 27, column 9."),
+    ("{expert} --hint 8", "8 of 25: 9.3 is a purl, 17.3 is a purl."),
+    (
+      "{expert} --yarn charcoal --hint 9",
+      "9 of 25: Compare the daisies at row 9, column 12 and row 27, column 2.",
+    ),
+    ("{expert} --hint 10", "10 of 25: 14.5 is a purl."),
+  )
+  with_tool(() => {
+    expect run_command(options) == CommandResult { stdout: "{line}\n" }
+  })
+}
+
+test "a hint that isn't there is refused, with how many there are" with scenarios {
+  number = each("26", "0", "-1", "-9223372036854775808", "9".repeat(30), "two")
+  with_tool(() => {
+    expect run_command("--grade expert --seed 7 --hint {number}")
+      == refusal("there's no hint {number}: this scarf has 25, numbered from 1")
+  })
+}
+
+test "--hint needs a seed, and saves no sheet" with scenarios {
+  with_tool(() => {
+    expect run_command("--grade hard --hint 1")
+      == refusal("--hint needs the scarf's number, as --seed (see --help)")
+    for option in ["--out", "--answer"] {
+      expect run_command("--seed 7 --hint 1 {option} sheet.svg")
+        == refusal("--hint can't go with an option that saves a sheet (see --help)")
+      expect read_file("sheet.svg") is none
+    }
+  })
+}
+
 // If a test below fails, people can no longer print the answers to scarves that they already have.
 // So mend the code, and leave the numbers alone. They don't depend on how a sheet is drawn.
 test "a seed gives the scarf that it always has" with scenarios {

@@ -3,7 +3,7 @@
 import random
 import ./answer_sheet
 import ./design { design }
-import ./hints { hints_for }
+import ./hints
 import ./knitting { Layout }
 import ./page { Edition }
 import ./puzzle { Puzzle }
@@ -311,7 +311,8 @@ fn follow_the_hints(message: Message, grade: Grade, seed: u32) {
   counts = purls.chunks(5).map(letter => "{letter.count(is_purl => is_purl == true)}")
   expected.push("Purls in each letter: {counts.join(" ")}.")
 
-  expect hints_for(scarf).map(hint => hint.words(puzzle.layout)) == expected
+  expect hints.lines_for(scarf)
+    == List.filled_by(expected.size, at => "{at + 1} of {expected.size}: {expected[at]}")
 }
 
 test "each hint follows from the puzzle sheet and those before, and they finish the message" (
