@@ -16,7 +16,7 @@ const notes_width = 820
 pub fn draw(scarf: Scarf, edition: Edition) -> Text {
   layout = scarf.puzzle.layout
   yarn = edition.yarn
-  cell_size = min(880 / layout.width, 1410 / layout.rows)
+  cell_size = min(880 / layout.width, 1380 / layout.rows)
   chart_left = page.left + 45
   second_column = page.right - notes_width
   parts: List<Html> = [
@@ -64,6 +64,12 @@ fn chart(scarf: Scarf, left: Int, cell_size: Int, yarn: Yarn) -> Html {
     x = if is_turned(row) { -52 } else { width + 52 }
     y = corner_of(layout, row * layout.width).1 + 70
     extras.push("<text x=\"{x}\" y=\"{y}\">{row + 1}</text>\n")
+  }
+
+  for y in [-20, height + 56] {
+    for column in 0..layout.width {
+      extras.push("<text x=\"{column * stitch_size + 50}\" y=\"{y}\">{column + 1}</text>\n")
+    }
   }
 
   var heavy_lines = "M0 0H{width}V{height}H0z"

@@ -90,7 +90,7 @@ test "knitting the written rows gives the chart, the puzzle's stitches and the m
   }
 }
 
-test "the chart numbers each row where it starts, and shades the squares that were mended" (
+test "the chart numbers each column, and each row where it starts, and shades what was mended" (
   message: Message,
   grade: Grade,
   seed: u32,
@@ -99,7 +99,10 @@ test "the chart numbers each row where it starts, and shades the squares that we
   scarf = design(message, grade, edit rng)
   drawn = chart_on(sheet_of(scarf))
   grid = grid_in(drawn)
-  numbers = labels_in(drawn)
+  expect reader.column_labels_in(drawn)
+    == List.filled_by(grid.lefts.size, column => List.filled(2, "{column + 1}"))
+
+  numbers = labels_in(drawn).filter(label => not grid.is_past_an_end(label))
   expect numbers.size == grid.tops.size
   for row, number in numbers {
     side: Side = if (row + 1) % 2 == 1 { :right } else { :left }

@@ -47,6 +47,12 @@ fn sheet_for(typed: Str, grade: Grade) -> (Puzzle, Text) {
   (puzzle, draw(puzzle, Edition { seed: 7, grade, yarn: :moss, border: :vine }))
 }
 
+test "every column is numbered from the left, at both ends of the scarf" {
+  (puzzle, sheet) = sheet_for("w".repeat(each(2, 16, 24, 45)), each(Grade.all))
+  expect reader.column_labels_in(scarf_on(sheet))
+    == List.filled_by(puzzle.layout.width, column => List.filled(2, "{column + 1}"))
+}
+
 test "the sheet explains what's on the scarf, and doesn't give away a hidden length" {
   grade = each(Grade.all)
   (puzzle, sheet) = sheet_for("you are a marvel", grade)

@@ -101,6 +101,19 @@ pub fn Grid.margin_at(self, x: Int, y: Int) -> (Size, Side)? {
   none
 }
 
+// Whether a label is above or below the grid, and not level with a row.
+pub fn Grid.is_past_an_end(self, label: Label) -> Bool {
+  label.y < @tops[@tops.size - 1] or label.y > @tops[0] + 100
+}
+
+// Returns what's written above each column and then below it, from the left.
+pub fn column_labels_in(picture: Str) -> List<List<Text>> {
+  grid = grid_in(picture)
+  labels = labels_in(picture).filter(label => grid.is_past_an_end(label)).sorted_by(it => it.y)
+  if labels.any(label => not grid.lefts.has(label.x - 50)) { panic("a label has no column") }
+  grid.lefts.map(left => labels.filter(label => label.x == left + 50).map(label => label.words))
+}
+
 // Reads the size of a picture's grid, and which squares lie in the two loops of each cord.
 pub fn layout_in(picture: Str) -> Layout {
   grid = grid_in(picture)

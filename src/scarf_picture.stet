@@ -9,9 +9,12 @@ import ./thread { Yarn, cord, draw_stitch, stitch_size }
 // The space between one letter's stitches and the next's.
 const gutter = 26
 
-// The room beside the fabric for row numbers, and above and below it for tassels.
+// A white hem at each end has the column numbers.
+const hem = 76
+
+// The room beside the fabric for row numbers, and above and below it for hems and tassels.
 const side_margin = 140
-const end_margin = 170
+const end_margin = hem + 170
 
 fn fabric_width(layout: Layout) -> Int { left_of(layout, layout.width - 1) + stitch_size }
 
@@ -42,6 +45,7 @@ pub fn draw(
   parts: List<Html> = [
     ground(layout, yarn),
     holes(puzzle, yarn, edit rng),
+    hems(layout, yarn),
     seams(layout, yarn),
     ends(layout, yarn, edit rng),
     loose_ends(puzzle, yarn, edit rng),
@@ -64,6 +68,22 @@ fn ground(layout: Layout, yarn: Yarn) -> Html {
     """
 }
 
+fn hems(layout: Layout, yarn: Yarn) -> Html {
+  var parts = List<Html>()
+  for (top, baseline) in [(-18 - hem, 59), (fabric_height(layout) + 18, 51)] {
+    parts.push("""
+      <rect x="-18" y="{top}" width="{fabric_width(layout) + 36}" height="{hem}" fill="#fff" stroke="{yarn.ink}" stroke-width="4"/>
+
+      """)
+    for column in 0..layout.width {
+      x = left_of(layout, column) + 50
+      parts.push("<text x=\"{x}\" y=\"{top + baseline}\">{column + 1}</text>\n")
+    }
+  }
+
+  "<g font-size=\"50\" text-anchor=\"middle\">{parts}</g>\n"
+}
+
 // A cord runs up each side, and a tacking thread between one letter and the next.
 fn seams(layout: Layout, yarn: Yarn) -> Html {
   height = fabric_height(layout)
@@ -72,8 +92,9 @@ fn seams(layout: Layout, yarn: Yarn) -> Html {
     tacking += "M{left_of(layout, column) - gutter / 2} 10V{height}"
   }
 
+  length = height + 36 + 2 * hem
   sides = cord(
-    "M-18 -18v{height + 36}M{fabric_width(layout) + 18} -18v{height + 36}",
+    "M-18 {-18 - hem}v{length}M{fabric_width(layout) + 18} {-18 - hem}v{length}",
     16,
     yarn.ground,
     yarn,
@@ -174,11 +195,11 @@ fn draw_cable(layout: Layout, cable: Cable, yarn: Yarn) -> Html {
   thread.figure_of_eight(left, right, top_of(layout, cable.first_cell), yarn)
 }
 
-// The first and last rows' chains, and the tassels that hang from them.
+// The chain along each hem, and the tassels that hang from it.
 fn ends(layout: Layout, yarn: Yarn, edit rng: Rng) -> Html {
   var parts = List<Html>()
   width = fabric_width(layout)
-  for (y, outward) in [(-24, -1), (fabric_height(layout) + 24, 1)] {
+  for (y, outward) in [(-24 - hem, -1), (fabric_height(layout) + 24 + hem, 1)] {
     for at in 0..=layout.width / 2 {
       x = 30 + at * (width - 60) / (layout.width / 2)
       sway = rng.between(-14, 14)
