@@ -131,7 +131,7 @@ fn loose_ends(puzzle: Puzzle, yarn: Yarn, edit rng: Rng) -> Html {
   layout = puzzle.layout
   var curls = ""
   for cell, mark in puzzle.marks {
-    if mark is not :whole(_) { continue }
+    if mark is not :whole(_) or layout.is_in_cable(cell) { continue }
     for other in layout.beside(cell) {
       if not has_room_for_ends(puzzle, other) or rng.below(5) < 2 { continue }
       across = layout.column_of(other) - layout.column_of(cell)
@@ -152,9 +152,10 @@ fn loose_ends(puzzle: Puzzle, yarn: Yarn, edit rng: Rng) -> Html {
   cord(curls, 9, yarn.pale, yarn)
 }
 
-// In a small hole, pale ends would crowd together and look like a knit.
+// In a small hole or a cable, pale ends would crowd together and look like a knit.
 fn has_room_for_ends(puzzle: Puzzle, cell: Size) -> Bool {
   puzzle.marks[cell] is :eaten
+    and not puzzle.layout.is_in_cable(cell)
     and puzzle.layout.beside(cell).count(other => puzzle.marks[other] is :eaten) >= 2
 }
 
@@ -163,11 +164,15 @@ fn stitches(puzzle: Puzzle) -> Html {
   for cell, mark in puzzle.marks {
     x = left_of(puzzle.layout, cell)
     y = top_of(puzzle.layout, cell)
-    match mark {
-      :whole(stitch) => parts.push(draw_stitch(stitch, x, y))
-      :eaten => parts.push("<use href=\"#gap\" x=\"{x}\" y=\"{y}\"/>\n")
-      :daisy(_) => {}  // These go on top, since their petals overlap their neighbors.
+    drawn: Html = match mark {
+      :whole(stitch) => draw_stitch(stitch, x, y)
+      :eaten => "<use href=\"#gap\" x=\"{x}\" y=\"{y}\"/>\n"
+      :daisy(_) => continue  // These go on top, since their petals overlap their neighbors.
     }
+
+    parts.push(
+      if puzzle.layout.is_in_cable(cell) { thread.inside_cord(drawn, x, y) } else { drawn }
+    )
   }
 
   Html.join(parts)

@@ -57,9 +57,20 @@ pub fn cord(path: Str, width: Int, color: Str, yarn: Yarn) -> Html {
     """
 }
 
-fn twisted_cord(path: Str, yarn: Yarn) -> Html {
+// It's dark and slim, with a white edge to part it from the fabric and from any purl beside it.
+fn cable_cord(path: Str, yarn: Yarn) -> Html {
+  twist = if yarn is :charcoal { yarn.ink } else { yarn.accent }
   """
-    {cord(path, 18, yarn.accent, yarn)}<path d="{path}" fill="none" stroke="#fff" stroke-width="7" stroke-dasharray="10 18" stroke-linecap="round" opacity="0.6"/>
+    <g fill="none"><path d="{path}" stroke="#fff" stroke-width="18"/><path d="{path}" stroke="{yarn.ink}" stroke-width="11"/><path d="{path}" stroke="{twist}" stroke-width="5" stroke-dasharray="7 19"/></g>
+
+    """
+}
+
+// Shrinks what's drawn in the square at x and y, so that it's clear of a cable's cord.
+pub fn inside_cord(drawn: Html, x: Int, y: Int) -> Html {
+  """
+    <g transform="translate({x + 50} {y + 52}) scale(0.7) translate({-x - 50} {-y - 50})">{drawn}</g>
+
     """
 }
 
@@ -69,9 +80,9 @@ pub fn figure_of_eight(left: Int, right: Int, top: Int, yarn: Yarn) -> Html {
   bottom = top + stitch_size
   strands: List<Html> = [(top, bottom), (bottom, top)].map(((from, to)) => {
     rise = from - top - 50
-    path = "M{left} {top + 50}q0 {rise} 45 {rise}H{middle - 55}"
-      + "C{middle - 5} {from} {middle + 5} {to} {middle + 55} {to}H{right - 45}q45 0 45 {rise}"
-    twisted_cord(path, yarn)
+    path = "M{left} {top + 50}q0 {rise} 45 {rise}H{middle - 42}"
+      + "C{middle} {from} {middle} {to} {middle + 42} {to}H{right - 45}q45 0 45 {rise}"
+    cable_cord(path, yarn)
   })
 
   "<g class=\"cable\">{strands}</g>\n"

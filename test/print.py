@@ -1,6 +1,6 @@
 #!/usr/bin/env python3
 # Has a browser draw the built program's sheets, and measures them in gray. This sees what the SVG's
-# source doesn't show: a stitch that's faded, shrunk or covered, and words that collide.
+# source doesn't show: a stitch or a cord that's faded, shrunk or covered, and words that collide.
 import base64, html, json, os, pathlib, shutil, subprocess, sys
 
 YARNS = ["cranberry", "indigo", "moss", "heather", "teal", "cinnamon", "charcoal"]
@@ -8,11 +8,17 @@ GRADES = ["easy", "medium", "hard", "expert"]
 MESSAGES = ["Hi", "You are a marvel", "A cup of tea and a warm cat", "W" * 45]
 # The sheet's own fonts, and then some that a browser may use if it has none of those.
 FONTS = ["", "DejaVu Serif", "DejaVu Sans", "Liberation Sans"]
-MIN_CONTRAST = 4.5  # between the darkest knit and the palest purl on a sheet
+MIN_CONTRAST = 4.5  # between the darkest knit and the palest purl on a sheet, and for a cord
+FABRIC = 0.45  # how bright the darkest yarn's fabric is
 LEFT, TOP, RIGHT, BOTTOM = 165, 165, 1935, 2805  # the inside of the border
 
 MEASURE = f"const fonts = {json.dumps(FONTS)};" + """
 const linear = level => ((level / 255 + 0.055) / 1.055) ** 2.4;
+
+const gray = (data, at) => 0.2126 * linear(data[at]) + 0.7152 * linear(data[at + 1]) + 0.0722 * linear(data[at + 2]);
+const median = values => values.sort((a, b) => a - b)[values.length >> 1];
+const outline = (shape, count) => Array.from({ length: count }, (_, at) =>
+  DOMPoint.fromPoint(shape.getPointAtLength(shape.getTotalLength() * at / count)));
 
 // Returns the median brightness in the middle of a stitch's square, which ignores thin outlines.
 function brightness(paper, stitch) {
@@ -21,10 +27,32 @@ function brightness(paper, stitch) {
       .matrixTransform(stitch.parentNode.getScreenCTM()));
   const { data } = paper.getImageData(from.x, from.y, to.x - from.x, to.y - from.y);
   const grays = [];
-  for (let at = 0; at < data.length; at += 4) {
-    grays.push(0.2126 * linear(data[at]) + 0.7152 * linear(data[at + 1]) + 0.0722 * linear(data[at + 2]));
+  for (let at = 0; at < data.length; at += 4) grays.push(gray(data, at));
+  return median(grays);
+}
+
+// Returns points around a knit, a purl or the chart's dot, in its own square.
+function edge_of(sheet, name) {
+  if (name == "#knit") return outline(sheet.querySelector("#leg path"), 30).flatMap(it => [it, new DOMPoint(100 - it.x, it.y)]);
+  const shape = sheet.querySelector(`${name} path[fill^="#"], ${name} circle`);
+  return shape ? outline(shape, 40) : [];
+}
+
+// Returns how bright a cable's cord is, how many stitches it goes around, and how many it touches.
+function measure_cord(paper, sheet, cable) {
+  const strands = [...cable.querySelectorAll("path")], box = cable.getBoundingClientRect();
+  const to_page = cable.getScreenCTM(), from_page = to_page.inverse();
+  const middle = outline(strands[0], 60).map(point => point.matrixTransform(to_page));
+  const inside = [], touched = [];
+  for (const stitch of sheet.querySelectorAll("use[x][y]")) {
+    const place = stitch.parentNode.getScreenCTM().translate(stitch.x.baseVal.value, stitch.y.baseVal.value);
+    const { x, y } = new DOMPoint(50, 50).matrixTransform(place);
+    if (x < box.left || x > box.right || y < box.top || y > box.bottom) continue;
+    inside.push(stitch);
+    const edge = edge_of(sheet, stitch.getAttribute("href")).map(it => it.matrixTransform(from_page.multiply(place)));
+    if (edge.some(point => strands.some(strand => strand.isPointInStroke(point)))) touched.push(stitch);
   }
-  return grays.sort((a, b) => a - b)[grays.length >> 1];
+  return [median(middle.map(it => gray(paper.getImageData(it.x, it.y, 1, 1).data, 0))), inside.length, touched.length];
 }
 
 // Returns each line of text with its box, when the sheet is set in this font.
@@ -46,7 +74,8 @@ function measure(picture) {
   live.firstElementChild.style = "position: fixed; left: 0; top: 0; width: 2100px; height: 2970px";
   const all = name => [...live.querySelectorAll(`use[x][href^="#${name}"]`)].map(it => brightness(paper, it));
   const words = fonts.map(font => boxes_in(live.firstElementChild, font));
-  return { knits: all("knit"), purls: all("purl"), words };
+  const cords = [...live.querySelectorAll(".cable")].map(cable => measure_cord(paper, live, cable));
+  return { knits: all("knit"), purls: all("purl"), cords, words };
 }
 
 onload = () => { document.body.textContent = JSON.stringify([...document.images].map(measure)) };
@@ -88,6 +117,14 @@ for name, sheet in zip(names, sheets):
     contrast = (min(sheet["knits"]) + 0.05) / (max(sheet["purls"]) + 0.05)
     if contrast < MIN_CONTRAST:
         problems.append(f"{name}: knits and purls have a contrast of only {contrast:.1f}")
+
+    assert bool(sheet["cords"]) == name.startswith(("hard", "expert")), name
+    for brightness, inside, touched in sheet["cords"]:
+        assert inside == (4 if name.startswith("hard") else 6), name
+        if (FABRIC + 0.05) / (brightness + 0.05) < MIN_CONTRAST:
+            problems.append(f"{name}: a cable's cord doesn't stand out from the fabric")
+        if touched:
+            problems.append(f"{name}: a cable's cord touches {touched} of its stitches")
 
     for font, lines in zip(FONTS, sheet["words"]):
         where = f"{name} in {font or 'its own font'}"
