@@ -5,6 +5,7 @@ import system
 import ./answer_sheet
 import ./design
 import ./embroidery { Border }
+import ./hint_sheet
 import ./hints
 import ./page { Edition }
 import ./puzzle_sheet
@@ -15,16 +16,17 @@ import ./thread { Yarn }
 
 // Prints a puzzle as an SVG sheet: a moth-eaten scarf with a message knitted into it.
 data Options {
-  message: Text?,        // your own message, in place of a saying
-  grade: Grade = :easy,  // how hard the puzzle is
-  seed: Size?,           // the scarf's number, which is random if you leave it out
-  yarn: Yarn?,           // the colors, where charcoal is black and white
-  out: cli.File?,        // save the puzzle here, and don't print it
-  answer: cli.File?,     // save the answer sheet here
-  hint: Text?,           // print hint N in place of the puzzle, counting from 1
+  message: Text?,         // your own message, in place of a saying
+  grade: Grade = :easy,   // how hard the puzzle is
+  seed: Size?,            // the scarf's number, which is random if you leave it out
+  yarn: Yarn?,            // the colors, where charcoal is black and white
+  out: cli.File?,         // save the puzzle here, and don't print it
+  answer: cli.File?,      // save the answer sheet here
+  hint_sheet: cli.File?,  // save a sheet of hints here
+  hint: Text?,            // print hint N in place of the puzzle, counting from 1
 }
   where hint is none or seed is not none, "--hint needs the scarf's number, as --seed",
-    hint is none or out is none and answer is none,
+    hint is none or out is none and answer is none and hint_sheet is none,
     "--hint can't go with an option that saves a sheet"
 
 Options is cli.Cli {
@@ -34,13 +36,14 @@ Options is cli.Cli {
   yarn as "-y --yarn",
   out as "-o --out",
   answer as "-a --answer",
+  hint_sheet as "--hint-sheet",
   hint as "--hint N"
 }
 
 // A random seed is short enough to copy from a printed sheet.
 const random_seeds = 1_000_000
 
-type OneFileForBoth {}
+type OneFileForBoth { first: Text, second: Text }
 type NoSuchHint { typed: Text, count: Size }
 
 fn edition_for(seed: Size, grade: Grade, yarn: Yarn?) -> Edition {
@@ -69,12 +72,22 @@ fn print_hint(lines: [Text], typed: Str) {
   }
 }
 
-fn save_sheet(path: Path?, svg: Str) { io.save_or_print(path, add => add(svg)) }
-
-fn refuse_same_file(out: Path?, answer: Path?) {
+fn refuse_same_file(options: Options) {
   // A puzzle that's printed goes somewhere too, which may be a file that the shell has opened.
-  puzzle: Path = out else "/dev/stdout"
-  if answer is some(path) and io.is_same_file(puzzle, path) { fail OneFileForBoth {} }
+  var sheets: List<(Text, Path)> = [("puzzle", options.out?.path() else "/dev/stdout")]
+  if options.answer is some(file) { sheets.push(("answer", file.path())) }
+  if options.hint_sheet is some(file) { sheets.push(("hint sheet", file.path())) }
+  for at, (second, path) in sheets {
+    for (first, earlier) in sheets[..at] {
+      if io.is_same_file(earlier, path) { fail OneFileForBoth { first, second } }
+    }
+  }
+}
+
+// Two names for a new file can't be seen to be the same until it exists, so this asks every time.
+fn save_sheet(options: Options, path: Path?, svg: Str) {
+  refuse_same_file(options)
+  io.save_or_print(path, add => add(svg))
 }
 
 fn run(options: Options) uses Random.below, files, Stdout {
@@ -96,14 +109,14 @@ fn run(options: Options) uses Random.below, files, Stdout {
   scarf = design.design(message, options.grade, edit rng)
   if options.hint is some(typed) { return print_hint(hints.lines_for(scarf), typed) }
 
-  out = options.out?.path()
-  answer = options.answer?.path()
-  refuse_same_file(out, answer)
-  save_sheet(out, puzzle_sheet.draw(scarf.puzzle, edition))
+  save_sheet(options, options.out?.path(), puzzle_sheet.draw(scarf.puzzle, edition))
+  if options.answer is some(file) {
+    save_sheet(options, file.path(), answer_sheet.draw(scarf, edition))
+  }
 
-  // Two names for a new file can't be seen to be the same until it exists.
-  refuse_same_file(out, answer)
-  if answer is not none { save_sheet(answer, answer_sheet.draw(scarf, edition)) }
+  if options.hint_sheet is some(file) {
+    save_sheet(options, file.path(), hint_sheet.draw(hints.lines_for(scarf), edition))
+  }
 }
 
 fn report(exit_code: u8, problem: Str) -> u8 {
@@ -115,7 +128,8 @@ fn main() -> u8 {
   run(options) catch e {
     return match e {
       MessageError(problem) => report(2, explain(problem))
-      OneFileForBoth(_) => report(2, "the puzzle and the answer need different files")
+      OneFileForBoth(both) =>
+        report(2, "the {both.first} and the {both.second} need different files")
       NoSuchHint(hint) =>
         report(2, "there's no hint {hint.typed}: this scarf has {hint.count}, numbered from 1")
       design.NoScarfFound(_) =>

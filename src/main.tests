@@ -2,7 +2,7 @@
 import crc
 import server/scenarios { CommandResult, read_file, run_command, write_file }
 import ./puzzle { Puzzle }
-import ./reader { between, chart_on, layout_in, marks_in, puzzle_on }
+import ./reader { between, chart_on, hints_on, layout_in, marks_in, puzzle_on }
 
 fn with_tool(scene: fn()) { scenarios.run(main, autostart: false, scene) }
 
@@ -127,11 +127,61 @@ test "--hint needs a seed, and saves no sheet" with scenarios {
   with_tool(() => {
     expect run_command("--grade hard --hint 1")
       == refusal("--hint needs the scarf's number, as --seed (see --help)")
-    for option in ["--out", "--answer"] {
+    for option in ["--out", "--answer", "--hint-sheet"] {
       expect run_command("--seed 7 --hint 1 {option} sheet.svg")
         == refusal("--hint can't go with an option that saves a sheet (see --help)")
       expect read_file("sheet.svg") is none
     }
+  })
+}
+
+test "the hint sheet has the hints that --hint prints, and changes neither other sheet"
+    with scenarios {
+  options = "-m 'see you soon' -s 5 -g {each(Grade.all)}"
+  with_tool(() => {
+    printed = run_command("{options} -a alone.svg")
+    expect run_command("{options} -a a.svg --hint-sheet h.svg") == printed
+    expect read_file("a.svg") == read_file("alone.svg")
+
+    sheet = read_file("h.svg") else panic("the hint sheet was saved")
+    expect not sheet.lower_ascii().contains("soon")
+
+    // The yarn, the border and the title come before the scarf's number.
+    expect between(sheet, "</title>", "Scarf no.")
+      == between(printed.stdout, "</title>", "Scarf no.")
+
+    strips = hints_on(sheet)
+    for at, strip in strips {
+      line = strip.lines.map(label => label.words).join(" ")
+      expect run_command("{options} --hint {at + 1}").stdout == "{line}\n"
+    }
+
+    expect run_command("{options} --hint {strips.size + 1}").exit_code == 2
+  })
+}
+
+test "the hint sheet is never saved over another sheet" with scenarios {
+  with_tool(() => {
+    expect run_command("--seed 7 --out p.svg --answer a.svg --hint-sheet ./a.svg")
+      == refusal("the answer and the hint sheet need different files")
+    expect read_file("a.svg") is some(answer) and answer.contains("the answer</title>")
+
+    expect run_command("--seed 7 --out new.svg --hint-sheet ./new.svg")
+      == refusal("the puzzle and the hint sheet need different files")
+    expect read_file("new.svg") == read_file("p.svg")
+  })
+}
+
+test "the hint sheet is saved last, and reported if it can't be" with scenarios {
+  with_tool(() => {
+    expect run_command("-s 5 -o p.svg -a nowhere/a.svg --hint-sheet h.svg").exit_code == 3
+    expect read_file("h.svg") is none
+    expect run_command("-s 5 -o q.svg -a a.svg --hint-sheet nowhere/h.svg") == CommandResult {
+      exit_code: 3,
+      stderr: "moths: \"nowhere/h.svg\": no such file or folder\n",
+    }
+
+    expect read_file("q.svg") is not none and read_file("a.svg") is not none
   })
 }
 

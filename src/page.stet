@@ -21,7 +21,7 @@ const print_style: Html =
 // font until its small letters are as high as those of Times, which brings it near their width too.
 const font_style: Html = `<style>text { font-size-adjust: 0.46 }</style>`
 
-// What a puzzle and its answer have in common, so that they can be told to be a pair.
+// What a scarf's sheets have in common, so that they can be told to belong together.
 pub data Edition { seed: Size, grade: Grade, yarn: Yarn, border: Border }
 
 pub fn sheet(edition: Edition, remark: Str, parts: [Html]) -> Text {
@@ -50,19 +50,29 @@ pub fn heading(words: Str, x: Int, y: Int, yarn: Yarn) -> Html {
 
 // Sets paragraphs in a column. `y` is the first line's baseline.
 pub fn prose(paragraphs: [Text], x: Int, y: Int, column_width: Int, font_size: Int) -> Html {
-  // SVG can't wrap text, so this goes by the average letter of a wide font, after font_style.
-  max_characters = column_width * 100 / (font_size * 47)
   var lines = List<Html>(), baseline = y
   for paragraph in paragraphs {
-    for line in wrap(paragraph, max_characters) {
+    for line in wrap(paragraph, characters_across(column_width, font_size)) {
       lines.push("<text x=\"{x}\" y=\"{baseline}\">{line}</text>\n")
-      baseline += font_size * 6 / 5
+      baseline += line_height(font_size)
     }
 
     baseline += font_size / 2
   }
 
   "<g font-size=\"{font_size}\">\n{lines}</g>\n"
+}
+
+// How much of a column one paragraph of prose takes.
+pub fn height_of(paragraph: Str, column_width: Int, font_size: Int) -> Int {
+  wrap(paragraph, characters_across(column_width, font_size)).size * line_height(font_size)
+}
+
+fn line_height(font_size: Int) -> Int { font_size * 6 / 5 }
+
+// SVG can't wrap text, so this goes by the average letter of a wide font, after font_style.
+fn characters_across(column_width: Int, font_size: Int) -> Int {
+  column_width * 100 / (font_size * 47)
 }
 
 fn wrap(paragraph: Str, max_characters: Int) -> List<Text> {

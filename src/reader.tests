@@ -156,3 +156,13 @@ pub fn chart_on(answer_sheet: Str) -> Str {
 pub fn message_on(answer_sheet: Str) -> Text {
   labels_in(between(answer_sheet, "the answer</text>", "<g id=\"chart\""))[0].words
 }
+
+// One hint's lines, and how far down the page the rule below them is.
+pub data Strip { lines: List<Label>, foot: Int }
+
+pub fn hints_on(hint_sheet: Str) -> List<Strip> {
+  hint_sheet.split_text("<g class=\"hint\">").list()[1..].map(strip => Strip {
+    lines: labels_in(strip),
+    foot: numbers_in(between(strip, " d=\"", "\""))[1],
+  })
+}

@@ -1,10 +1,10 @@
 #!/usr/bin/env python3
-# Sends the puzzle and the answer to every pair of places, named in every way. If the two are apart,
-# each has to hold its own sheet and nothing else. If they're one, the run has to be refused.
-import os, pathlib, subprocess, sys, tempfile
+# Sends each two of the three sheets to every pair of places, named in every way. If the two are
+# apart, each has to hold its own sheet and nothing else. If they're one, the run has to be refused.
+import itertools, os, pathlib, subprocess, sys, tempfile
 
 COMMAND = [os.environ["PROGRAM"], "--seed", "1"]
-REFUSAL = b"moths: the puzzle and the answer need different files\n"
+OPTIONS = {"puzzle": "--out", "answer": "--answer", "hint sheet": "--hint-sheet"}
 
 # Stet's runtime says this in a build for testing.
 NOTICE = b"A saved file had other names (hard links), which still have the old contents. (said once an hour)\n"
@@ -31,14 +31,13 @@ def place_of(name, is_piped):
 
 
 # Runs in a folder of its own. Returns the exit code, the complaint and what each place holds.
-def run(out, answer, is_piped):
+def run(options, is_piped):
     folder = pathlib.Path(tempfile.mkdtemp(dir="."))
     (folder / "old").write_text("kept")
     os.link(folder / "old", folder / "hard-link-to-old")
     for target in ["new", "old", "printed", "/dev/stdout"]:
         (folder / f"link-to-{os.path.basename(target)}").symlink_to(target)
 
-    options = (["--out", out] if out else []) + ["--answer", answer]
     with open(folder / "printed", "wb") as printed:
         stdout = subprocess.PIPE if is_piped else printed
         done = subprocess.run(COMMAND + options, cwd=folder, stdout=stdout, stderr=subprocess.PIPE)
@@ -47,25 +46,33 @@ def run(out, answer, is_piped):
     return done.returncode, done.stderr.replace(NOTICE, b""), {**held, "stdout": done.stdout or b""}
 
 
-subprocess.run(COMMAND + ["--out", "puzzle.svg", "--answer", "answer.svg"], check=True)
-PUZZLE, ANSWER = (pathlib.Path(name).read_bytes() for name in ["puzzle.svg", "answer.svg"])
+def options_for(names):
+    return [word for sheet, name in names.items() if name for word in (OPTIONS[sheet], name)]
+
+
+subprocess.run(COMMAND + options_for({sheet: sheet for sheet in OPTIONS}), check=True)
+SHEETS = {sheet: pathlib.Path(sheet).read_bytes() for sheet in OPTIONS}
 UNTOUCHED = {"old": b"kept", "hard-link-to-old": b"kept", "printed": b"", "stdout": b""}
 
 problems = []
-for is_piped in [False, True]:
-    for out in [None, *PLACES]:
-        for answer in PLACES:
-            places = place_of(out, is_piped), place_of(answer, is_piped)
-            if places == ("new", "new"):
-                # Two names for a new file are only seen to be one once the puzzle is there.
-                expected = 2, REFUSAL, {**UNTOUCHED, "new": PUZZLE}
-            elif places[0] == places[1] or set(places) == {"old", "hard-link-to-old"}:
-                expected = 2, REFUSAL, UNTOUCHED
-            else:
-                expected = 0, b"", {**UNTOUCHED, places[0]: PUZZLE, places[1]: ANSWER}
+for (first, second), is_piped in itertools.product(itertools.combinations(OPTIONS, 2), [False, True]):
+    refusal = f"moths: the {first} and the {second} need different files\n".encode()
 
-            if run(out, answer, is_piped) != expected:
-                options = f"--out {out} " * bool(out) + f"--answer {answer}"
-                problems.append(f"wrong for: moths {options} {'| cat' if is_piped else '> printed'}")
+    # There's always a puzzle. If it isn't one of the two, it's saved out of their way.
+    aside = {} if first == "puzzle" else {"aside": SHEETS["puzzle"]}
+    for names in itertools.product(PLACES if aside else [None, *PLACES], PLACES):
+        places = tuple(place_of(name, is_piped) for name in names)
+        saved = {**UNTOUCHED, **aside, places[0]: SHEETS[first]}
+        if places == ("new", "new"):
+            # Two names for a new file are only seen to be one once the first sheet is there.
+            expected = 2, refusal, saved
+        elif places[0] == places[1] or set(places) == {"old", "hard-link-to-old"}:
+            expected = 2, refusal, UNTOUCHED
+        else:
+            expected = 0, b"", {**saved, places[1]: SHEETS[second]}
+
+        options = options_for({"puzzle": "aside", first: names[0], second: names[1]})
+        if run(options, is_piped) != expected:
+            problems.append(f"wrong for: moths {' '.join(options)} {'| cat' if is_piped else '> printed'}")
 
 sys.exit("\n".join(problems) or None)

@@ -5,15 +5,16 @@ set -eu
 
 longest="Happy birthday Grandma, you're a star! Love J"
 for grade in easy medium hard expert; do
-  "$PROGRAM" --grade $grade --seed 1 --answer saying-$grade-answer.svg > saying-$grade.svg
+  "$PROGRAM" --grade $grade --seed 1 --answer saying-$grade-answer.svg \
+    --hint-sheet saying-$grade-hints.svg > saying-$grade.svg
   "$PROGRAM" --grade $grade --seed 72057594037927936 --message "$longest" \
-    --out longest-$grade.svg --answer longest-$grade-answer.svg
+    --out longest-$grade.svg --answer longest-$grade-answer.svg --hint-sheet longest-$grade-hints.svg
   grep -q 'HAPPY BIRTHDAY GRANDMA' longest-$grade-answer.svg
 done
 
 python3 -c '
 import sys, xml.etree.ElementTree as tree
-assert len(sys.argv) == 17
+assert len(sys.argv) == 25
 for name in sys.argv[1:]:
     assert tree.parse(name).getroot().tag == "{http://www.w3.org/2000/svg}svg", name
 ' *.svg
@@ -29,3 +30,8 @@ code=0
 "$PROGRAM" --seed 1 --answer both.svg > both.svg 2> err || code=$?
 [ $code = 2 ]
 grep -q 'need different files' err
+
+# A hint that can't be printed is reported, as a sheet is.
+code=0
+"$PROGRAM" --seed 1 --hint 1 > /dev/full 2> err || code=$?
+[ $code = 3 ]
