@@ -1,10 +1,13 @@
 // The hints, one under another. It's drawn from them and the puzzle, and never sees the message.
 import markup
+import ./lessons { Lesson }
 import ./page { Edition }
+import ./puzzle { Puzzle }
 import ./thread { Yarn }
 
 const full_width = page.right - page.left
 const font_size = 28
+const caption_size = 25
 
 // The most room that's left around a hint, when there are few of them.
 const max_spare = 44
@@ -14,16 +17,44 @@ const notes: List<Text> = [
   "4.2 means the second stitch of the fourth letter of the repeat, as it was knitted. On a turned row it shows as its opposite.",
 ]
 
-pub fn draw(hints: [Text], edition: Edition) -> Text {
+pub fn draw(hints: [Text], puzzle: Puzzle, edition: Edition) -> Text {
   yarn = edition.yarn
-  hints_top = 600
-  parts: List<Html> = [
+  var parts: List<Html> = [
     page.heading("How to use them", page.left, page.top + 30, yarn),
     page.prose(notes, page.left, page.top + 72, full_width, font_size),
-    page.heading("The hints", page.left, hints_top, yarn),
-    strips(hints, hints_top + 18, yarn),
   ]
+  var y = 612
+  for at, lesson in basics(puzzle, yarn) {
+    x = page.left + at * 585
+    parts.push(picture(lesson, x, y, yarn))
+    parts.push(page.prose([lesson.caption], x, y + 220, 540, caption_size))
+  }
+
+  y += 350
+  parts.push(page.heading("The hints", page.left, y, yarn))
+  parts.push(strips(hints, y + 18, yarn))
   page.sheet(edition, "the hints", parts)
+}
+
+// Gives only the lessons that this scarf needs.
+fn basics(puzzle: Puzzle, yarn: Yarn) -> List<Lesson> {
+  var needed: List<Lesson> = [lessons.turned_row(yarn)]
+  if puzzle.layout.cables.first() is some(cable) {
+    needed.push(lessons.cable(cable.group_size, yarn))
+  }
+
+  if puzzle.marks.any(mark => mark is :daisy(_)) { needed.push(lessons.daisy(yarn)) }
+  needed
+}
+
+// Draws a lesson's title on this baseline, and its picture below, with room for an arrow on its
+// left.
+fn picture(lesson: Lesson, x: Int, y: Int, yarn: Yarn) -> Html {
+  """
+    {page.heading(lesson.title, x, y, yarn)}<g class="lesson" transform="translate({x + 32} {y + 26}) scale(0.5)">
+    {lesson.picture}</g>
+
+    """
 }
 
 // Each hint has a strip of the page to itself, with a line below it to rest the paper on.

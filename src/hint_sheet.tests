@@ -11,7 +11,7 @@ fn scarf_for(message: Message, grade: Grade, seed: u32) -> Scarf {
 }
 
 fn sheet_with(hints: [Text], scarf: Scarf) -> Text {
-  draw(hints, Edition { seed: 7, grade: scarf.grade, yarn: :moss, border: :vine })
+  draw(hints, scarf.puzzle, Edition { seed: 7, grade: scarf.grade, yarn: :moss, border: :vine })
 }
 
 // Slides paper down the sheet, and expects each line to uncover the next hint and nothing else.
@@ -53,6 +53,23 @@ test "the sheet has the scarf's number and grade, and says what places and 4.2 m
   [places, stitches] = paragraphs_under(sheet, "How to use them") else panic("there are two notes")
   expect places.ends_with("with any cables still crossed. Columns count from the left.")
   expect stitches.starts_with("4.2 means the second stitch of the fourth letter of the repeat")
+}
+
+test "the sheet has a worked picture of each thing that the scarf has, with a cable of its size" {
+  (grade, shown): (Grade, List<Lesson>) = each(
+    (Grade.easy, [lessons.turned_row(:moss)]),
+    (Grade.medium, [lessons.turned_row(:moss), lessons.daisy(:moss)]),
+    (Grade.hard, [lessons.turned_row(:moss), lessons.cable(2, :moss), lessons.daisy(:moss)]),
+    (Grade.expert, [lessons.turned_row(:moss), lessons.cable(3, :moss), lessons.daisy(:moss)]),
+  )
+  scarf = scarf_for(read_message("you are a marvel"), grade, 7)
+  sheet = sheet_with(lines_for(scarf), scarf)
+  above = sheet.cut_text("<g class=\"hint\"").0
+  words = labels_in(above).map(label => label.words).join(" ")
+  expect sheet.count("class=\"lesson\"") == shown.size
+  for lesson in shown {
+    expect above.contains(lesson.picture.xml()) and words.contains(lesson.caption)
+  }
 }
 
 test "apart from the hints, the sheet is the same for every message" (

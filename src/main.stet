@@ -115,7 +115,7 @@ fn run(options: Options) uses Random.below, files, Stdout {
   }
 
   if options.hint_sheet is some(file) {
-    save_sheet(options, file.path(), hint_sheet.draw(hints.lines_for(scarf), edition))
+    save_sheet(options, file.path(), hint_sheet.draw(hints.lines_for(scarf), scarf.puzzle, edition))
   }
 }
 

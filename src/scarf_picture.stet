@@ -4,10 +4,10 @@ import random { Rng }
 import ./knitting { Cable, Layout, is_turned }
 import ./puzzle { Puzzle }
 import ./sampler { stitches_per_letter }
-import ./thread { Yarn, cord, draw_stitch, stitch_size }
+import ./thread { Yarn, cord, draw_daisy, draw_gap, draw_stitch, stitch_size }
 
 // The space between one letter's stitches and the next's.
-const gutter = 26
+pub const gutter = 26
 
 // A white hem at each end has the column numbers.
 const hem = 76
@@ -164,9 +164,9 @@ fn stitches(puzzle: Puzzle) -> Html {
   for cell, mark in puzzle.marks {
     x = left_of(puzzle.layout, cell)
     y = top_of(puzzle.layout, cell)
-    drawn: Html = match mark {
+    drawn = match mark {
       :whole(stitch) => draw_stitch(stitch, x, y)
-      :eaten => "<use href=\"#gap\" x=\"{x}\" y=\"{y}\"/>\n"
+      :eaten => draw_gap(x, y)
       :daisy(_) => continue  // These go on top, since their petals overlap their neighbors.
     }
 
@@ -182,12 +182,7 @@ fn daisies(puzzle: Puzzle) -> Html {
   var parts = List<Html>()
   for cell, mark in puzzle.marks {
     :daisy(purls) = mark else continue
-    x = left_of(puzzle.layout, cell)
-    y = top_of(puzzle.layout, cell)
-    parts.push("""
-      <use href="#daisy" x="{x}" y="{y}"/><text x="{x + 50}" y="{y + 71}" font-size="60" font-family="Arial, sans-serif" style="font-size-adjust: none" font-weight="bold" text-anchor="middle" fill="#000">{purls}</text>
-
-      """)
+    parts.push(draw_daisy(purls, left_of(puzzle.layout, cell), top_of(puzzle.layout, cell)))
   }
 
   Html.join(parts)

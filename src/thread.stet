@@ -49,6 +49,15 @@ pub fn draw_stitch(stitch: Stitch, x: Int, y: Int) -> Html {
   "<use href=\"#{stitch}\" x=\"{x}\" y=\"{y}\"/>\n"
 }
 
+pub fn draw_gap(x: Int, y: Int) -> Html { "<use href=\"#gap\" x=\"{x}\" y=\"{y}\"/>\n" }
+
+pub fn draw_daisy(purls: Int, x: Int, y: Int) -> Html {
+  """
+    <use href="#daisy" x="{x}" y="{y}"/><text x="{x + 50}" y="{y + 71}" font-size="60" font-family="Arial, sans-serif" style="font-size-adjust: none" font-weight="bold" text-anchor="middle" fill="#000">{purls}</text>
+
+    """
+}
+
 // A length of yarn along an SVG path, with an outline that makes it look round.
 pub fn cord(path: Str, width: Int, color: Str, yarn: Yarn) -> Html {
   """

@@ -90,10 +90,10 @@ if not browser:
 names = []
 for seed, (grade, message) in enumerate((g, m) for g in GRADES for m in MESSAGES):
     yarn = YARNS[seed % len(YARNS)]
-    puzzle, answer = (f"{grade}-{len(message)}-{yarn}-{sheet}.svg" for sheet in ["puzzle", "answer"])
+    puzzle, answer, hints = (f"{grade}-{len(message)}-{yarn}-{it}.svg" for it in ["puzzle", "answer", "hints"])
     options = ["-g", grade, "-m", message, "-s", str(seed), "-y", yarn, "-o", puzzle, "-a", answer]
-    subprocess.run([os.environ["PROGRAM"], *options], check=True)
-    names += [puzzle, answer]
+    subprocess.run([os.environ["PROGRAM"], *options, "--hint-sheet", hints], check=True)
+    names += [puzzle, answer, hints]
 
 page = pathlib.Path("sheets.html").resolve()
 with page.open("w", encoding="utf-8") as out:
@@ -113,7 +113,7 @@ assert len(sheets) == len(names)
 
 problems = []
 for name, sheet in zip(names, sheets):
-    assert len(sheet["knits"]) + len(sheet["purls"]) >= 220, name
+    assert len(sheet["knits"]) + len(sheet["purls"]) >= (10 if name.endswith("hints.svg") else 220), name
     contrast = (min(sheet["knits"]) + 0.05) / (max(sheet["purls"]) + 0.05)
     if contrast < MIN_CONTRAST:
         problems.append(f"{name}: knits and purls have a contrast of only {contrast:.1f}")
