@@ -31,6 +31,16 @@ pub fn draw(hints: [Text], puzzle: Puzzle, edition: Edition) -> Text {
   }
 
   y += 350
+  if edition.grade.needs is :compare_daisies {
+    for at, lesson in lessons.pairs(yarn) {
+      x = page.left + at * 865
+      parts.push(picture(lesson, x, y, yarn))
+      parts.push(page.prose([lesson.caption], x + 405, y + 44, 440, caption_size))
+    }
+
+    y += 280
+  }
+
   parts.push(page.heading("The hints", page.left, y, yarn))
   parts.push(strips(hints, y + 18, yarn))
   page.sheet(edition, "the hints", parts)

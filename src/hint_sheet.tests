@@ -60,7 +60,11 @@ test "the sheet has a worked picture of each thing that the scarf has, with a ca
     (Grade.easy, [lessons.turned_row(:moss)]),
     (Grade.medium, [lessons.turned_row(:moss), lessons.daisy(:moss)]),
     (Grade.hard, [lessons.turned_row(:moss), lessons.cable(2, :moss), lessons.daisy(:moss)]),
-    (Grade.expert, [lessons.turned_row(:moss), lessons.cable(3, :moss), lessons.daisy(:moss)]),
+    (
+      Grade.expert,
+      [lessons.turned_row(:moss), lessons.cable(3, :moss), lessons.daisy(:moss)]
+        + lessons.pairs(:moss),
+    ),
   )
   scarf = scarf_for(read_message("you are a marvel"), grade, 7)
   sheet = sheet_with(lines_for(scarf), scarf)

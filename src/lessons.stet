@@ -64,6 +64,30 @@ pub fn daisy(yarn: Yarn) -> Lesson {
   }
 }
 
+// The two ways that the solver compares daisies: by the difference of their counts, or by the sum.
+pub fn pairs(yarn: Yarn) -> List<Lesson> {
+  by_difference = Lesson {
+    title: "Two daisies",
+    picture: Html.join([
+      patch(["wxy", "k3p", "pkk"], 0, yarn),
+      patch(["xyz", "p5k", "kpp"], 400, yarn),
+    ]),
+    caption: "Each has a copy of x and y, showing the same way, so subtract. The left one counts 3 and has 2, so it lacks 1 purl. The right one lacks 2. Only w and z can make that difference, so z shows a purl and w a knit.",
+  }
+
+  by_sum = Lesson {
+    title: "Two daisies, across a turn",
+    picture: Html.join([
+      patch(["wxy", "k4p", "pkk"], 0, yarn),
+      patch(["zyx", "p5k", "kpp"], 400, yarn),
+      arrow(1, 378, 60, yarn),
+    ]),
+    caption: "On the right, a turned row shows x and y as their opposites, so add. Each daisy lacks 2 purls, making 4. Just one copy of x shows a purl, and just one of y. That leaves 2, so w and z both show purls.",
+  }
+
+  [by_difference, by_sum]
+}
+
 // Draws three rows of three, from the top.
 fn patch(rows: [Str], left: Int, yarn: Yarn) -> Html {
   var parts = List<Html>(), on_top = List<Html>()
@@ -80,14 +104,23 @@ fn patch(rows: [Str], left: Int, yarn: Yarn) -> Html {
     """
 }
 
-// A digit is a daisy, and a dot is a gap.
+// A digit is a daisy, a dot is a gap, and w to z are gaps with names.
 fn draw_symbol(symbol: u8, x: Int, y: Int) -> Html {
   match symbol {
     'k' => draw_stitch(:knit, x, y)
     'p' => draw_stitch(:purl, x, y)
-    '.' => "<rect x=\"{x}\" y=\"{y}\" width=\"100\" height=\"100\" rx=\"24\" fill=\"#fff\"/>{draw_gap(x, y)}"
+    '.' => hole(x, y)
+    'w'..='z' => """
+      {hole(x, y)}<text x="{x + 50}" y="{y + 64}" font-size="64" font-style="italic" text-anchor="middle">{Char(symbol)}</text>
+      """
     else => draw_daisy(symbol.to_digit(10) else panic("a picture has only those symbols"), x, y)
   }
+}
+
+fn hole(x: Int, y: Int) -> Html {
+  """
+    <rect x="{x}" y="{y}" width="100" height="100" rx="24" fill="#fff"/>{draw_gap(x, y)}
+    """
 }
 
 fn numbered_row(

@@ -54,3 +54,59 @@ test "the daisy leaves one way to fill its gaps, which is the one that's shown" 
   expect after == before.map(mark => if mark is :eaten { Mark.whole(:purl) } else { mark })
   expect lesson.caption.contains("counts {seen + 2} purls and has {seen}, so both gaps show purls")
 }
+
+// How many purls a daisy lacks, the names of its gaps, and whether they show as their opposites.
+data Clue { lacks: Int, gaps: List<Text>, is_turned: Bool }
+
+fn clues_in(lesson: Lesson) -> List<Clue> {
+  patches_in(lesson).map(patch => {
+    marks = marks_in(patch)
+    :daisy(purls) = marks[4] else panic("the daisy is in the middle")
+    expect marks.count(mark => mark is :eaten) == 3 and marks[6..].all(mark => mark is :eaten)
+    Clue {
+      lacks: purls - marks.count(mark => mark == :whole(:purl)),
+      gaps: written_at(patch, 0, 100),
+      is_turned: patch.contains("v38z\" fill=\"#fff\""),
+    }
+  })
+}
+
+// Tries every way of knitting w, x, y and z, and returns the stitches that they all show as.
+fn settled_by(clues: [Clue]) -> List<Text> {
+  var shown = Set<Text>()
+  for w in [false, true] {
+    for (x, y, z) in List.filled_by(8, bits => (bits % 2 == 1, bits / 2 % 2 == 1, bits >= 4)) {
+      knitted = Map<Text, Bool>.of_pairs([("w", w), ("x", x), ("y", y), ("z", z)])
+      if clues.any(clue => clue.gaps.count(gap => knitted[gap] != clue.is_turned) != clue.lacks) {
+        continue
+      }
+
+      for clue in clues {
+        for gap in clue.gaps {
+          shown.add("{gap} {if knitted[gap] != clue.is_turned { "purl" } else { "knit" }}")
+        }
+      }
+    }
+  }
+
+  shown.keys().filter(one => shown.count(other => other[0] == one[0]) == 1).sorted()
+}
+
+test "neither daisy of a pair is enough alone, and together they give what the caption says" {
+  [by_difference, by_sum] = pairs(:moss) else panic("there are two pairs")
+  for clue in clues_in(by_difference) + clues_in(by_sum) { expect settled_by([clue]).is_empty() }
+
+  expect clues_in(by_difference).map(clue => (clue.lacks, clue.is_turned))
+    == [(1, false), (2, false)]
+  expect settled_by(clues_in(by_difference)) == ["w knit", "z purl"]
+  expect marks_in(patches_in(by_difference)[0])[4] == :daisy(3)
+  expect by_difference.caption.contains(
+    "counts 3 and has 2, so it lacks 1 purl. The right one lacks 2."
+  )
+  expect by_difference.caption.ends_with("so z shows a purl and w a knit.")
+
+  expect clues_in(by_sum).map(clue => (clue.lacks, clue.is_turned)) == [(2, false), (2, true)]
+  expect settled_by(clues_in(by_sum)) == ["w purl", "z purl"]
+  expect by_sum.caption.contains("Each daisy lacks 2 purls")
+  expect by_sum.caption.ends_with("so w and z both show purls.")
+}

@@ -86,14 +86,17 @@ if not browser:
     pathlib.Path(os.environ["SKIP_FILE"]).write_text("there's no Chromium to draw the sheets")
     sys.exit(0)
 
-# Every size of scarf at every grade, with the yarns taking turns.
+# Every size of scarf at every grade, with the yarns taking turns, and then one with the most hints.
+scarves = [*enumerate((g, m) for g in GRADES for m in MESSAGES), (109, ("expert", "HOORBDHQP?JS!QCZHO"))]
 names = []
-for seed, (grade, message) in enumerate((g, m) for g in GRADES for m in MESSAGES):
+for seed, (grade, message) in scarves:
     yarn = YARNS[seed % len(YARNS)]
     puzzle, answer, hints = (f"{grade}-{len(message)}-{yarn}-{it}.svg" for it in ["puzzle", "answer", "hints"])
     options = ["-g", grade, "-m", message, "-s", str(seed), "-y", yarn, "-o", puzzle, "-a", answer]
     subprocess.run([os.environ["PROGRAM"], *options, "--hint-sheet", hints], check=True)
     names += [puzzle, answer, hints]
+
+assert "31 of 31" in pathlib.Path(names[-1]).read_text(encoding="utf-8")
 
 page = pathlib.Path("sheets.html").resolve()
 with page.open("w", encoding="utf-8") as out:
