@@ -47,6 +47,9 @@ pub fn Layout.yarn_position(self, cell: Size) -> Size {
 
 // Returns the cells in the order that their stitches were worked.
 pub fn Layout.along_the_yarn(self) -> List<Size> {
+  claim every cell in result { cell < @size() }
+  claim every cell in 0..@size() { result.has(cell) }
+
   cells: List<Size> = List.filled_by(@size(), cell => cell)
   cells.sorted_by(cell => @yarn_position(cell))
 }
