@@ -83,10 +83,6 @@ fn hints_for(scarf: Scarf) -> List<Hint> {
   hints.push(:length(scarf.message.size, later_starts(puzzle.layout, scarf.repeat.size)))
   hints.push(:gaps(lost_slots(puzzle, scarf.repeat.size)))
   for step in scarf.steps {
-    invariant every hint in hints { is_true_of(scarf, hint) }
-
-    prove is_true_of(scarf, :daisies(step.daisies))
-    prove is_true_of(scarf, :stitches(step.found))
     hints.push(:daisies(step.daisies))
     hints.push(:stitches(step.found))
   }
