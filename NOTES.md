@@ -26,7 +26,7 @@ None.
 - As in a knitting chart, row 1 is at the bottom and runs from right to left.
 - Columns count from the left, and are numbered on the puzzle and on the answer's chart.
 - A cable's stitches are crossed after they're worked. Its cord and its stitches are both plain to
-  see, even in charcoal.
+  see, even in charcoal, so the stitches inside it are drawn smaller.
 - A hidden length is one of five in a row. There are fewer if the message repeats within itself, as
   "ho ho ho" does, since a length that would fit too is never offered.
 - The scarf's size goes by the longest length on offer.
@@ -47,8 +47,9 @@ None.
 - `--hint` needs `--seed`, and can't go with an option that saves a sheet. If there's no such hint,
   the complaint says how many there are.
 - The hint sheet is one page, with the hints one under another. Above them it explains "4.2", and
-  works a turned row, a cable and a daisy if the scarf has them, and for expert a pair of daisies.
-  Those pictures are invented, and owe nothing to the message.
+  works a turned row, a cable and a daisy if the scarf has them, and for expert two pairs of daisies:
+  one by subtracting, and one across a turn by adding. Those pictures are invented, and owe
+  nothing to the message.
 - No two sheets can go to one file or pipe, even if the puzzle is printed to it. The puzzle is saved
   first, then the answer, and the hint sheet last.
 - The exit code is 2 for a bad option, message or hint number, and 3 if a sheet or a hint can't be

@@ -3,12 +3,15 @@
 `moths` makes printable puzzles. Each is an A4 SVG sheet with a moth-eaten scarf, which you mend
 with a pencil to read the message knitted into it. The rules are on the sheet. A separate answer
 sheet has the message, the reasoning, and a chart and written rows to knit the scarf from.
+If you're stuck, there are hints, which never put the message in writing.
 
 Build it with `stet build -o moths`, and then:
 
     ./moths > puzzle.svg
     ./moths --grade expert --seed 7 --out puzzle.svg --answer answer.svg
     ./moths --message "Happy birthday, Gran!" --grade medium --yarn charcoal > gift.svg
+    ./moths --grade expert --seed 7 --out puzzle.svg --hint-sheet hints.svg
+    ./moths --grade expert --seed 7 --hint 10
 
 Open a sheet in a browser to print it. It shrinks a little to fit US Letter.
 
@@ -16,6 +19,12 @@ Open a sheet in a browser to print it. It shrinks a little to fit US Letter.
   spaces and `. , ' ! ?`.
 - The seed is printed as the scarf's number. To get an answer later, run the same command with that
   `--seed` and `--answer`.
+- `--hint N` prints one hint in place of the puzzle. Give it the scarf's `--seed`, and the same
+  `--grade` and `--message`. The hints rule out the wrong lengths, say where the repeat starts again
+  and what carrying leaves, and then go through the daisies. The last counts each letter's purls, to
+  help you find a slip.
+- `--hint-sheet` saves them all on one page, below some worked examples. Cover them with paper, and
+  slide it down a hint at a time.
 - `--yarn` chooses the colors, and `charcoal` uses none. `--help` lists the rest.
 
 | Grade | The hardest deduction that it needs | Cables |
@@ -34,6 +43,11 @@ say that a run finishes.
   knows nothing about words.
 - Each step of the reasoning follows from the surviving stitches, the steps before it, and the one
   or two daisies that it names. After the last step, only the message is left.
+- The two stitches that a hint sets against a length both survive, and no repeat of that length
+  could show both.
+- A hint's length is the message's, its starts are those of all the later repeats, and its gaps are
+  just the stitches with no surviving copy. The daisies that hints name are there, and the stitches
+  that they give are right.
 - A daisy counts each cell that touches it, once, and no other.
 - Without cables, the yarn starts at the bottom right, and runs unbroken through each row in turn.
 - No two letters share a pattern.
@@ -51,16 +65,23 @@ say that a run finishes.
   the code, so they're tested against a separate brute-force model. So is the fact that a lower
   grade's deductions aren't enough.
 - The puzzle sheet. Tests read back its stitches, daisies, cables, lengths, arrows, key, sampler and
-  rules. It's drawn from the puzzle alone, which holds neither the message nor the eaten stitches.
+  rules, and its column numbers. It's drawn from the puzzle alone, which holds neither the message
+  nor the eaten stitches.
 - The answer sheet. Tests knit the written rows on simulated needles, compare that with the chart,
   and follow the printed steps with the model. Nobody has tried it with real wool.
+- The rest of the hints: that none is missing, their order and words, which two stitches rule out a
+  length, and the counts of purls. The model works each out from the printed sheets, checks that it
+  follows from those before, and mends the scarf by them.
+- The hint sheet. Tests uncover each hint alone, check that the rest of the sheet is the same for
+  every message, and work its examples again.
 - Black and white. Tests measure the colors that each sheet draws with. test/print.py has Chromium
-  draw both and measures every stitch in gray. It's skipped if there's no Chromium.
+  draw all three, measures every stitch and cable's cord in gray, and checks that no cord touches
+  its stitches. It's skipped if there's no Chromium.
 - That the words fit. test/print.py looks for any that collide or cross the border, in the sheet's
   font and three that a browser may fall back on, where they're installed. Georgia, which is the
   first choice, hasn't been measured. An old browser may let a wide font run into the border.
 - That later versions give a seed the same scarf. The sayings are pinned, and so are 224 scarves,
-  with every length of message at every grade.
+  with every length of message at every grade. Asking for hints changes neither of the other sheets.
 - That every daisy is needed, and is clear of the edges, the cables and other daisies.
-- That the answer never lands on top of the puzzle, whatever the two files are called.
+- That no sheet lands on top of another, whatever their files are called.
 - That a scarf is found at all. If the search ever gives up, it says so and exits with 1.
