@@ -47,8 +47,8 @@ None.
 - `--hint` needs `--seed`, and can't go with an option that saves a sheet. If there's no such hint,
   the complaint says how many there are.
 - The hint sheet is one page, with the hints one under another. Above them it explains "4.2", and
-  works a turned row, a cable and a daisy if the scarf has them, and for expert two pairs of daisies:
-  one by subtracting, and one across a turn by adding. Those pictures are invented, and owe
+  works a turned row, a cable and a daisy if the scarf has them, and for expert two pairs of
+  daisies: one by subtracting, and one across a turn by adding. Those pictures are invented, and owe
   nothing to the message.
 - No two sheets can go to one file or pipe, even if the puzzle is printed to it. The puzzle is saved
   first, then the answer, and the hint sheet last.
