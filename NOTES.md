@@ -1,7 +1,10 @@
 # Notes
 
 ## Open questions about the spec
-None.
+- May a dedication spell out the message? The ticket doesn't say, but it's printed on the puzzle and
+  the hint sheet, where rules 4 and 9 forbid that. So `-m "Happy birthday" -d "Happy birthday, Zoë"`
+  is refused. One that only shares some words with the message is printed, since nothing tells a
+  solver that they're shared. Is that the right place for the line?
 
 ## Rules that must always hold
 1. My scarf has exactly one mending, and it spells the message that was knitted in.
@@ -18,6 +21,8 @@ None.
    they finish the mending.
 9. The hints and their sheet give places, stitches and counts, and never any of the message in
    writing.
+10. A dedication never changes my scarf, its border, its yarn or its hints.
+11. Without a dedication, a sheet has no trace of one, and no room is left for it.
 
 ## Other rules
 - A message is put in capitals, with single spaces and straight apostrophes. Any other character is
@@ -52,5 +57,18 @@ None.
   nothing to the message.
 - No two sheets can go to one file or pipe, even if the puzzle is printed to it. The puzzle is saved
   first, then the answer, and the hint sheet last.
-- The exit code is 2 for a bad option, message or hint number, and 3 if a sheet or a hint can't be
-  written.
+- A dedication is one centered line below the scarf's number, in the same place on all three sheets.
+  It stays inside the border and touches nothing. All that's below it is drawn 3% smaller to make
+  room, and its own type shrinks if it's wide or has piled-up accents.
+- A dedication is spaced as a message is, and is otherwise printed as it was typed. Its characters
+  are counted as a reader sees them, so a letter with its accents is one, and so is an emoji.
+- A dedication is refused before anything is printed or saved, even with `--hint`, if:
+  - it's blank, or has only characters that can't be seen
+  - it has a control character other than a tab or a line break, or one of the two that force
+    letters to run one way (U+202D and U+202E)
+  - it has something that an SVG file can't hold: U+FFFE, U+FFFF or bytes that aren't UTF-8
+  - it has more than 60 characters
+  - it has all the words of the message or saying, in a row. Capitals, accents and punctuation make
+    no difference.
+- The exit code is 2 for a bad option, message, dedication or hint number, and 3 if a sheet or a
+  hint can't be written.
