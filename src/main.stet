@@ -3,6 +3,7 @@ import io
 import random
 import system
 import ./answer_sheet
+import ./dedication { DedicationError, read_dedication }
 import ./design
 import ./embroidery { Border }
 import ./hint_sheet
@@ -17,6 +18,7 @@ import ./thread { Yarn }
 // Prints a puzzle as an SVG sheet: a moth-eaten scarf with a message knitted into it.
 data Options {
   message: Text?,         // your own message, in place of a saying
+  dedication: Text?,      // a line to print near each sheet's title, of up to 60 characters
   grade: Grade = :easy,   // how hard the puzzle is
   seed: Size?,            // the scarf's number, which is random if you leave it out
   yarn: Yarn?,            // the colors, where charcoal is black and white
@@ -31,6 +33,7 @@ data Options {
 
 Options is cli.Cli {
   message as "-m --message TEXT",
+  dedication as "-d --dedication TEXT",
   grade as "-g --grade",
   seed as "-s --seed",
   yarn as "-y --yarn",
@@ -60,6 +63,17 @@ fn explain(problem: MessageError) -> Text {
       "the message has {size} characters, and a scarf holds {sampler.max_characters}"
     :not_in_sampler(character) =>
       "the sampler has no {character}, only A to Z, spaces and . , ' ! ?"
+  }
+}
+
+fn explain_dedication(problem: DedicationError) -> Text {
+  match problem {
+    :blank => "the dedication is blank"
+    :too_long(size) =>
+      "the dedication has {size} characters, and the limit is {dedication.max_characters}"
+    :control(character) =>
+      "the dedication has a control character, U+{Int(character).hex(4).upper_ascii()}"
+    :not_text => "the dedication has bytes that aren't text in UTF-8"
   }
 }
 
@@ -106,6 +120,8 @@ fn run(options: Options) uses Random.below, files, Stdout {
     sayings.choose(options.grade, edit rng)
   }
 
+  if options.dedication is some(typed) { _ = read_dedication(typed) }
+
   scarf = design.design(message, options.grade, edit rng)
   if options.hint is some(typed) { return print_hint(hints.lines_for(scarf), typed) }
 
@@ -128,6 +144,7 @@ fn main() -> u8 {
   run(options) catch e {
     return match e {
       MessageError(problem) => report(2, explain(problem))
+      DedicationError(problem) => report(2, explain_dedication(problem))
       OneFileForBoth(both) =>
         report(2, "the {both.first} and the {both.second} need different files")
       NoSuchHint(hint) =>

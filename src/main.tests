@@ -185,6 +185,41 @@ test "the hint sheet is saved last, and reported if it can't be" with scenarios 
   })
 }
 
+test "a dedication that can't be used is refused, before any sheet or hint" with scenarios {
+  (typed, problem): (Text, Text) = each(
+    (" \t ", "is blank"),
+    ("For Ann\u{7}", "has a control character, U+0007"),
+    ("For Ann\u{ffff}", "has bytes that aren't text in UTF-8"),
+    (
+      "For Zoe and Renee, from Bjorn, at Chloe's cafe, 16 Jan. 2027!",
+      "has 61 characters, and the limit is 60",
+    ),
+  )
+  outputs = each("", "--hint 1", "-o p.svg -a a.svg --hint-sheet h.svg")
+  with_tool(() => {
+    expect run_command("--seed 7 -d \"{typed}\" {outputs}") == refusal("the dedication {problem}")
+    expect ["p.svg", "a.svg", "h.svg"].all(name => read_file(name) is none)
+  })
+}
+
+test "--hint accepts a dedication, and prints just its line" with scenarios {
+  with_tool(() => {
+    expect run_command(
+      "--message 'Wrap up warm' --grade medium --seed 3 --dedication 'For Zoë, on her 80th' --hint 2"
+    )
+      == CommandResult {
+        stdout: "2 of 13: Carrying leaves gaps at 2.2, 2.3, 3.4, 3.5, 7.5, 10.1.\n",
+      }
+
+    longest = "  For Zoë and Renée,\n\tfrom Björn,   at Chloé's café, 6 Jan. 2027! "
+    expect run_command("--seed 7 --dedication \"{longest}\" --hint 3") == CommandResult {
+      stdout: "3 of 3: Purls in each letter: 1 2 2 3 3 0 3 4 3 2 0 3 3 1 1 3 0 1 4 3 4 0.\n",
+    }
+
+    expect run_command("--help").stdout.contains("-d, --dedication TEXT")
+  })
+}
+
 // If a test below fails, people can no longer print the answers to scarves that they already have.
 // So mend the code, and leave the numbers alone. They don't depend on how a sheet is drawn.
 test "a seed gives the scarf that it always has" with scenarios {

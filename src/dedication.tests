@@ -1,0 +1,38 @@
+test read_dedication {
+  "For Zoë, on her 80th"                  => "For Zoë, on her 80th"
+  "To Ann & \"Bibi\" <3"                  => "To Ann & \"Bibi\" <3"
+  " \tFor\r\n you,\u{a0}\u{2028}Gran’s  " => "For you, Gran’s"
+  "Zoe\u{308}"                            => "Zoe\u{308}"
+  "Бабушке, 祖母へ"                       => "Бабушке, 祖母へ"
+  "می\u{200c}بافم\u{200f}"                => "می\u{200c}بافم\u{200f}"
+}
+
+test "a dedication holds 60 characters as a reader counts them, once its spacing is tidied" {
+  character = each("W", "ë", "e\u{308}", "e\u{323}\u{302}", "祖", "👩\u{200d}👧", "🇮🇸")
+  half = character.repeat(30)
+  expect read_dedication("  {half}{half}\n") == half + half
+  expect read_dedication("{half} \t {half}") fails :too_long(61)
+}
+
+test "a dedication with nothing to see is blank" {
+  expect read_dedication(each("", " \t ", "\n\u{3000}", "\u{200b} \u{feff}")) fails :blank
+}
+
+test "a control character is refused, unless it's a tab or a line break" {
+  for code in 0..0xa0 {
+    character = Char.of(u32(code)) else panic("these are all characters")
+    typed = "a{character}b"
+    match code {
+      9..=13 | 0x85 => expect read_dedication(typed) == "a b"
+      0x20..=0x7e => expect read_dedication(typed) == typed
+      else => expect read_dedication(typed) fails :control(_)
+    }
+  }
+
+  expect read_dedication("For \u{202e}Ann") fails :control('\u{202e}')
+}
+
+test "what a sheet couldn't show as it was typed is refused" {
+  expect read_dedication(each("Zo\u{fffe}", "Zo\u{ffff}")) fails :not_text
+  expect read_dedication(system.decode_file_name(['Z', 'o', 0xeb])) fails :not_text
+}
