@@ -1,10 +1,11 @@
 // A line that says who the sheets are for. It's printed and not knitted, so it needs no sampler.
 import system
 import unicode
+import ./sampler { Message }
 
 pub const max_characters = 60
 
-pub type DedicationError = blank | too_long(Int) | control(Char) | not_text
+pub type DedicationError = blank | too_long(Int) | control(Char) | not_text | spells_message
 
 // Reads a dedication as someone typed it, and changes nothing but its spacing.
 pub fn read_dedication(typed: Str) -> Text {
@@ -30,4 +31,37 @@ pub fn read_dedication(typed: Str) -> Text {
 // marks of direction are allowed, since some alphabets need them.
 fn is_control(character: Char) -> Bool {
   unicode.category(character) is :control or character is '\u{202d}' | '\u{202e}'
+}
+
+// The puzzle and the hint sheet carry the dedication, and neither may tell a solver the message.
+pub fn refuse_spoiler(line: Str, message: Message) {
+  knitted = sampler.text_of(message).trim()
+  wanted = bare_words(knitted)
+
+  // A message with no letters, such as "?!", is looked for as it stands.
+  is_spelled = if wanted.is_empty() {
+    " {line} ".contains(" {knitted} ")
+  } else {
+    " {bare_words(line)} ".contains(" {wanted} ")
+  }
+
+  if is_spelled { fail DedicationError.spells_message }
+}
+
+// Returns the words with a space between each two, and no capitals, accents or punctuation.
+fn bare_words(text: Str) -> Text {
+  var bare = ""
+  for character in unicode.fold_full(unicode.nfkd(text)).chars {
+    if character is '\'' | '‘' | '’' or is_mark(character) { continue }
+    if unicode.is_default_ignorable(character) { continue }
+    is_in_word = unicode.is_letter(character) or unicode.is_digit(character)
+    bare.push_char(if is_in_word { character } else { ' ' })
+  }
+
+  unicode.words(bare).join(" ")
+}
+
+// Whether it's an accent or some other sign that belongs to the letter before it.
+fn is_mark(character: Char) -> Bool {
+  unicode.category(character) is :nonspacing_mark | :spacing_mark | :enclosing_mark
 }

@@ -36,3 +36,28 @@ test "what a sheet couldn't show as it was typed is refused" {
   expect read_dedication(each("Zo\u{fffe}", "Zo\u{ffff}")) fails :not_text
   expect read_dedication(system.decode_file_name(['Z', 'o', 0xeb])) fails :not_text
 }
+
+fn is_spoiler(line: Str, typed_message: Str) -> Bool {
+  message = sampler.read_message(typed_message)
+  refuse_spoiler(line, message) catch _ { return true }
+  false
+}
+
+test is_spoiler {
+  "Happy birthday, Zoë", "Happy birthday"    => true
+  "Zoë: HAPPY-birthday!", "happy, birthday." => true
+  "For Zoë, on her 80th", "Zoe"              => true
+  "You’re a star", "youre a star"            => true
+  "Ｗrap up wa\u{ad}rm", "Wrap up warm"      => true
+  "Well ?!", "?!"                            => true
+  "For Gran", "Happy birthday, Gran!"        => false
+  "Happy 80th birthday", "Happy birthday"    => false
+  "For Philip, from his hippo", "Hi"         => false
+  "For Ann, a friend", "Anna"                => false
+  "♥", "?!"                                  => false
+}
+
+test "no message can be its own dedication" (message: Message) {
+  typed = sampler.text_of(message).lower_ascii()
+  expect refuse_spoiler(read_dedication("For Ann: {typed}"), message) fails :spells_message
+}

@@ -3,7 +3,7 @@ import io
 import random
 import system
 import ./answer_sheet
-import ./dedication { DedicationError, read_dedication }
+import ./dedication { DedicationError, read_dedication, refuse_spoiler }
 import ./design
 import ./embroidery { Border }
 import ./hint_sheet
@@ -74,6 +74,7 @@ fn explain_dedication(problem: DedicationError) -> Text {
     :control(character) =>
       "the dedication has a control character, U+{Int(character).hex(4).upper_ascii()}"
     :not_text => "the dedication has bytes that aren't text in UTF-8"
+    :spells_message => "the dedication spells out the scarf's message, and would give it away"
   }
 }
 
@@ -120,7 +121,7 @@ fn run(options: Options) uses Random.below, files, Stdout {
     sayings.choose(options.grade, edit rng)
   }
 
-  if options.dedication is some(typed) { _ = read_dedication(typed) }
+  if options.dedication is some(typed) { refuse_spoiler(read_dedication(typed), message) }
 
   scarf = design.design(message, options.grade, edit rng)
   if options.hint is some(typed) { return print_hint(hints.lines_for(scarf), typed) }

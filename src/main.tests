@@ -202,6 +202,19 @@ test "a dedication that can't be used is refused, before any sheet or hint" with
   })
 }
 
+test "a dedication can't give away the message or the saying" with scenarios {
+  scarf = each(
+    "-m 'Happy birthday!' -s 7 -d 'Happy birthday, Zoë'",
+    "-g expert -s 7 -d 'Ann, I made it long enough for two'",
+  )
+  outputs = each("", "--hint 1", "-o p.svg -a a.svg --hint-sheet h.svg")
+  with_tool(() => {
+    expect run_command("{scarf} {outputs}")
+      == refusal("the dedication spells out the scarf's message, and would give it away")
+    expect ["p.svg", "a.svg", "h.svg"].all(name => read_file(name) is none)
+  })
+}
+
 test "--hint accepts a dedication, and prints just its line" with scenarios {
   with_tool(() => {
     expect run_command(
