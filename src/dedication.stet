@@ -65,3 +65,42 @@ fn bare_words(text: Str) -> Text {
 fn is_mark(character: Char) -> Bool {
   unicode.category(character) is :nonspacing_mark | :spacing_mark | :enclosing_mark
 }
+
+// SVG can't fit text to a space, so these two give the room that a line may need in a wide font, in
+// hundredths of the type's size.
+pub fn width_of(line: Str) -> Int {
+  unicode.nfc(line).char_list().sum(character => {
+    if unicode.is_default_ignorable(character) {
+      0
+    } else if is_mark(character) {
+      60  // A font that lacks a mark draws a box for it.
+    } else {
+      widest(character)
+    }
+  })
+}
+
+// How far the line may hang below its baseline, with the most marks that any letter has piled on
+// it. Above the baseline, it may reach 65 further than this.
+pub fn depth_of(line: Str) -> Int {
+  var most = 0
+  for letter in unicode.graphemes(unicode.nfc(line)) {
+    most = max(most, letter.char_list().count(it => is_mark(it)))
+  }
+
+  45 + 30 * most
+}
+
+table widest(character: Char) -> Int {
+  'm' or 'w'                                  => 105
+  'a'..='z' or '0'..='9' or ' ' or ',' or '.' => 65
+  '!'..='~'                                   => 105
+  'Ǆ'..='ǌ' or 'Ǳ'..='ǳ' or 'Ѭ'               => 150
+  '\u{a1}'..='\u{aff}' or '\u{e00}'..='\u{eff}' => 125       // Latin to Gujarati, Thai and Lao
+  '\u{1e00}'..='\u{2027}'                     => 125         // more accents, dashes and quotes
+  '\u{3000}'..='\u{9fff}' or '\u{ac00}'..='\u{d7a3}' => 125  // Chinese, Japanese and Korean
+  '\u{2e3a}' or '\u{2e3b}'                    => 300         // the longest dashes
+  '\u{12000}'..='\u{1254f}'                   => 500         // cuneiform
+  '\u{fdfd}'                                  => 1200        // a whole phrase in Arabic
+  else                                        => 180
+}

@@ -111,7 +111,7 @@ fn run(options: Options) uses Random.below, files, Stdout {
   claim Random.below.calls.size <= 1
 
   seed = options.seed else Random.below(random_seeds)
-  edition = edition_for(seed, options.grade, options.yarn)
+  var edition = edition_for(seed, options.grade, options.yarn)
 
   // Each grade has its own stream, so that one scarf doesn't spoil another with the same number.
   var rng = random.stream(seed, Int(options.grade))
@@ -121,7 +121,11 @@ fn run(options: Options) uses Random.below, files, Stdout {
     sayings.choose(options.grade, edit rng)
   }
 
-  if options.dedication is some(typed) { refuse_spoiler(read_dedication(typed), message) }
+  if options.dedication is some(typed) {
+    line = read_dedication(typed)
+    refuse_spoiler(line, message)
+    edition.dedication = line
+  }
 
   scarf = design.design(message, options.grade, edit rng)
   if options.hint is some(typed) { return print_hint(hints.lines_for(scarf), typed) }

@@ -185,6 +185,40 @@ test "the hint sheet is saved last, and reported if it can't be" with scenarios 
   })
 }
 
+// Returns the puzzle, the answer and the hint sheet that these options save.
+fn sheets_for(options: Str) -> List<Text> {
+  expect run_command("{options} --out p.svg --answer a.svg --hint-sheet h.svg") == CommandResult {}
+  ["p.svg", "a.svg", "h.svg"].map(name => read_file(name) else panic("{name} was saved"))
+}
+
+test "each sheet has the dedication as it was typed, in the same place" with scenarios {
+  (typed, written): (Text, Text) = each(
+    (`To Ann & "Bibi" <3`, "To Ann &amp; &quot;Bibi&quot; &lt;3"),
+    (" For Zoë,\n\ton her 80th ", "For Zoë, on her 80th"),
+    ("Бабушке Zoe\u{308} &amp; ]]>", "Бабушке Zoe\u{308} &amp;amp; ]]&gt;"),
+  )
+  with_tool(() => {
+    sheets = sheets_for("--grade expert --seed 1848 -d '{typed}'")
+    lines = sheets.map(sheet => copy between(sheet, "<text id=\"dedication\"", "</text>"))
+    expect lines[0].starts_with(" x=\"1050\"") and lines[0].contains("text-anchor=\"middle\"")
+    expect lines[0].cut('>').1 == written
+    expect lines.all(line => line == lines[0])
+  })
+}
+
+test "a dedication adds its line and makes room for it, and changes nothing else" with scenarios {
+  options = "-s 5 -g {each(Grade.all)} {each("", "-m 'see you soon'")}"
+  with_tool(() => {
+    plain = sheets_for(options)
+    for at, sheet in sheets_for("{options} -d 'For you, Zoë'") {
+      (head, some(rest)) = sheet.cut_text("<text id=\"dedication\"") else panic("it's dedicated")
+      below = rest.lines()[2..]
+      expect below.last_items(2) == ["</g>", "</svg>"]
+      expect "{head}{below[..below.size - 2].join("\n")}\n</svg>\n" == plain[at]
+    }
+  })
+}
+
 test "a dedication that can't be used is refused, before any sheet or hint" with scenarios {
   (typed, problem): (Text, Text) = each(
     (" \t ", "is blank"),

@@ -1,5 +1,6 @@
 // An A4 page, measured in tenths of a millimeter, with its border and heading.
 import markup
+import ./dedication
 import ./embroidery { Border }
 import ./scarf { Grade }
 import ./thread { Yarn }
@@ -22,11 +23,17 @@ const print_style: Html =
 const font_style: Html = `<style>text { font-size-adjust: 0.46 }</style>`
 
 // What a scarf's sheets have in common, so that they can be told to belong together.
-pub data Edition { seed: Size, grade: Grade, yarn: Yarn, border: Border }
+pub data Edition { seed: Size, grade: Grade, yarn: Yarn, border: Border, dedication: Text? = none }
 
 pub fn sheet(edition: Edition, remark: Str, parts: [Html]) -> Text {
   yarn = edition.yarn
   subtitle = "Scarf no. {edition.seed}  ·  {edition.grade.title}  ·  {remark}"
+  body = if edition.dedication is some(line) {
+    dedicated(line, parts, yarn)
+  } else {
+    Html.join(parts)
+  }
+
   svg: Html = """
     <svg xmlns="http://www.w3.org/2000/svg" width="210mm" height="297mm" viewBox="0 0 {width} {height}" font-family="Georgia, 'Liberation Serif', 'Times New Roman', serif" fill="{yarn.ink}">
     <title>Letters the Moths Ate: {subtitle}</title>
@@ -35,10 +42,27 @@ pub fn sheet(edition: Edition, remark: Str, parts: [Html]) -> Text {
     {embroidery.border(edition.border, yarn, width, height, 115)}{embroidery.title(width / 2, 205, yarn)}
     {embroidery.moth(292, 275, 24, 85, yarn)}{embroidery.moth(1815, 262, -32, 70, yarn)}
     <text x="{width / 2}" y="352" font-size="34" font-style="italic" text-anchor="middle">{subtitle}</text>
-    {parts}</svg>
+    {body}</svg>
 
     """
   svg.xml()
+}
+
+// Sets a dedication below the subtitle. A sheet may be full, so its parts make room by shrinking a
+// little toward the foot of the page, which frees the band from 364 to 460.
+fn dedicated(line: Str, parts: [Html], yarn: Yarn) -> Html {
+  room_below = 34
+  to_fit_across = F64(100 * (right - left)) / F64(dedication.width_of(line))
+  to_fit_down = F64(100 * room_below) / F64(dedication.depth_of(line))
+  size = (100.0 * min(44.0, min(to_fit_across, to_fit_down))).floor() / 100.0
+
+  // The widths are those of unscaled fonts. The line runs the way that its first letter does.
+  """
+    <text id="dedication" x="{width / 2}" y="424" font-size="{size}" font-style="italic" text-anchor="middle" fill="{yarn.dark}" style="font-size-adjust: none; unicode-bidi: plaintext">{line}</text>
+    <g transform="translate({width / 2} {bottom}) scale(0.97) translate({-width / 2} {-bottom})">
+    {parts}</g>
+
+    """
 }
 
 pub fn heading(words: Str, x: Int, y: Int, yarn: Yarn) -> Html {
