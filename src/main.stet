@@ -110,6 +110,15 @@ fn run(options: Options) uses Random.below, files, Stdout {
   claim if options.seed is not none { Random.below never called }
   claim Random.below.calls.size <= 1
 
+  // No sheet or hint comes out until the dedication has passed both of its checks.
+  claim before save_sheet(_, _, _) {
+    options.dedication is none or read_dedication returned _ and refuse_spoiler returned _
+  }
+
+  claim before print_hint(_, _) {
+    options.dedication is none or read_dedication returned _ and refuse_spoiler returned _
+  }
+
   seed = options.seed else Random.below(random_seeds)
   var edition = edition_for(seed, options.grade, options.yarn)
 
