@@ -96,11 +96,13 @@ table widest(character: Char) -> Int {
   'a'..='z' or '0'..='9' or ' ' or ',' or '.' => 65
   '!'..='~'                                   => 105
   'Ǆ'..='ǌ' or 'Ǳ'..='ǳ' or 'Ѭ'               => 150
-  '\u{a1}'..='\u{aff}' or '\u{e00}'..='\u{eff}' => 125       // Latin to Gujarati, Thai and Lao
-  '\u{1e00}'..='\u{2027}'                     => 125         // more accents, dashes and quotes
-  '\u{3000}'..='\u{9fff}' or '\u{ac00}'..='\u{d7a3}' => 125  // Chinese, Japanese and Korean
-  '\u{2e3a}' or '\u{2e3b}'                    => 300         // the longest dashes
-  '\u{12000}'..='\u{1254f}'                   => 500         // cuneiform
-  '\u{fdfd}'                                  => 1200        // a whole phrase in Arabic
+  '\u{a1}'..='\u{aff}'                        => 125   // the alphabets from Latin to Gujarati
+  '\u{e00}'..='\u{eff}'                       => 125   // Thai and Lao
+  '\u{1e00}'..='\u{2027}'                     => 125   // more accents, dashes and quotes
+  '\u{3000}'..='\u{9fff}'                     => 125   // Chinese and Japanese
+  '\u{ac00}'..='\u{d7a3}'                     => 125   // Korean
+  '\u{2e3a}' or '\u{2e3b}'                    => 300   // the longest dashes
+  '\u{12000}'..='\u{1254f}'                   => 500   // cuneiform
+  '\u{fdfd}'                                  => 1200  // a whole phrase in Arabic
   else                                        => 180
 }
