@@ -10,6 +10,7 @@ Build it with `stet build -o moths`, and then:
     ./moths > puzzle.svg
     ./moths --grade expert --seed 7 --out puzzle.svg --answer answer.svg
     ./moths --message "Happy birthday, Gran!" --grade medium --yarn charcoal > gift.svg
+    ./moths --dedication "For Zoë, on her 80th" --out puzzle.svg --answer answer.svg
     ./moths --grade expert --seed 7 --out puzzle.svg --hint-sheet hints.svg
     ./moths --grade expert --seed 7 --hint 10
 
@@ -17,6 +18,10 @@ Open a sheet in a browser to print it. It shrinks a little to fit US Letter.
 
 - Without `--message`, the seed picks a saying. Your own can have up to 45 characters: A to Z,
   spaces and `. , ' ! ?`.
+- `--dedication` prints one line below the title of every sheet. It isn't knitted, so it can have
+  small letters, digits, accents, signs and any alphabet that your browser has a font for, up to 60
+  characters. The solver sees it, so it's refused if it spells out the whole message. `--hint`
+  checks it too, and doesn't print it.
 - The seed is printed as the scarf's number. To get an answer later, run the same command with that
   `--seed` and `--answer`.
 - `--hint N` prints one hint in place of the puzzle. Give it the scarf's `--seed`, and the same
@@ -52,6 +57,8 @@ say that a run finishes.
 - Without cables, the yarn starts at the bottom right, and runs unbroken through each row in turn.
 - No two letters share a pattern.
 - Once a seed is given, the scarf is made without the clock or any other source of chance.
+- No sheet or hint comes out until its dedication has been checked. What the checks refuse is only
+  tested.
 
 **Checked on every scarf,** with a proof that no scarf can be made without the check
 - The message mends it, and the solver finishes it. So it has exactly one mending.
@@ -80,6 +87,10 @@ say that a run finishes.
 - That the words fit. test/print.py looks for any that collide or cross the border, in the sheet's
   font and three that a browser may fall back on, where they're installed. Georgia, which is the
   first choice, hasn't been measured. An old browser may let a wide font run into the border.
+- The dedication. Tests read it back from all three sheets, and check that the rest is as it would
+  be without one, apart from being drawn smaller. test/print.py measures its ink in those four
+  fonts, with the widest letters and piled-up accents, and checks that it touches nothing. Widths
+  for alphabets that those fonts lack, such as Chinese, Hindi and Thai, are estimates.
 - That later versions give a seed the same scarf. The sayings are pinned, and so are 224 scarves,
   with every length of message at every grade. Asking for hints changes neither of the other sheets.
 - That every daisy is needed, and is clear of the edges, the cables and other daisies.
