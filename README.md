@@ -44,21 +44,22 @@ The proofs are about the scarf as data. They stop where it's drawn or put into w
 say that a run finishes.
 
 **Proved**
-- Whatever the solver finds is the only mending that the stitches, daisies and lengths allow. It
-  knows nothing about words.
-- Each step of the reasoning follows from the surviving stitches, the steps before it, and the one
-  or two daisies that it names. After the last step, only the message is left.
-- The two stitches that a hint sets against a length both survive, and no repeat of that length
-  could show both.
-- A hint's length is the message's, its starts are those of all the later repeats, and its gaps are
-  just the stitches with no surviving copy. The daisies that hints name are there, and the stitches
-  that they give are right.
+- When the program's own solver finishes a scarf, no other mending fits the stitches, the daisies
+  and the lengths on offer. That doesn't depend on guessing at words.
+- Each step of its reasoning follows from the surviving stitches, the lengths on offer, the steps
+  before it, and the one or two daisies that it names. After the last, only the message is left.
+- When a hint rules out a length, the two stitches that it names both survive, and no repeat of that
+  length could show both.
+- The hints are right about how long the repeat is, every place where it starts again, and which
+  stitches have no surviving copy. The daisies that they name are there, and the stitches that they
+  give are right.
 - A daisy counts each cell that touches it, once, and no other.
 - Without cables, the yarn starts at the bottom right, and runs unbroken through each row in turn.
 - No two letters share a pattern.
 - Once a seed is given, the scarf is made without the clock or any other source of chance.
-- No sheet or hint comes out until its dedication has been checked. What the checks refuse is only
-  tested.
+- With a dedication, no sheet or hint comes out until two checks have passed: one for text that
+  can't be used, and one for giving the message away. What they refuse is only tested, and so is
+  that the line they check is the one printed. The second misses some spellings (see REVIEWS.md).
 
 **Checked on every scarf,** with a proof that no scarf can be made without the check
 - The message mends it, and the solver finishes it. So it has exactly one mending.
@@ -93,6 +94,7 @@ say that a run finishes.
   for alphabets that those fonts lack, such as Chinese, Hindi and Thai, are estimates.
 - That later versions give a seed the same scarf. The sayings are pinned, and so are 224 scarves,
   with every length of message at every grade. Asking for hints changes neither of the other sheets.
-- That every daisy is needed, and is clear of the edges, the cables and other daisies.
+- That every daisy is needed, and is clear of the edges, the cables and other daisies. The test goes
+  by the program's own solver, and on some expert scarves a person can do without one.
 - That no sheet lands on top of another, whatever their files are called.
 - That a scarf is found at all. If the search ever gives up, it says so and exits with 1.
