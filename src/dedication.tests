@@ -44,17 +44,27 @@ fn is_spoiler(line: Str, typed_message: Str) -> Bool {
 }
 
 test is_spoiler {
-  "Happy birthday, Zoë", "Happy birthday"    => true
-  "Zoë: HAPPY-birthday!", "happy, birthday." => true
-  "For Zoë, on her 80th", "Zoe"              => true
-  "You’re a star", "youre a star"            => true
-  "Ｗrap up wa\u{ad}rm", "Wrap up warm"      => true
-  "Well ?!", "?!"                            => true
-  "For Gran", "Happy birthday, Gran!"        => false
-  "Happy 80th birthday", "Happy birthday"    => false
-  "For Philip, from his hippo", "Hi"         => false
-  "For Ann, a friend", "Anna"                => false
-  "♥", "?!"                                  => false
+  "Happy birthday, Zoë", "Happy birthday"         => true
+  "Zoë: HAPPY-birthday!", "happy, birthday."      => true
+  "For Zoë, on her 80th", "Zoe"                   => true
+  "You’re a star", "youre a star"                 => true
+  "Ｗrap up wa\u{ad}rm", "Wrap up warm"           => true
+  "Happy birthday, Søren", "Happy birthday Soren" => true
+  "Well done, J.J.!", "Well done JJ"              => true
+  "Well done JJ", "Well done J.J."                => true
+  "Good-bye, Ann", "Goodbye Ann"                  => true
+  "You´re a star", "You're a star"                => true
+  "For Gran's 80th", "Gran"                       => true
+  "For Gran\u{2bc}s 80th", "Gran"                 => true
+  "For Ann, a friend", "Anna"                     => true
+  "Well ?!", "?!"                                 => true
+  "For Gran", "Happy birthday, Gran!"             => false
+  "Happy 80th birthday", "Happy birthday"         => false
+  "For Philip, from his hippo", "Hi"              => false
+  "For Grandad", "Gran"                           => false
+  "For Müller", "Mueller"                         => false
+  "Well?!", "?!"                                  => false
+  "♥", "?!"                                       => false
 }
 
 test "no message can be its own dedication" (message: Message) {

@@ -239,6 +239,9 @@ test "a dedication that can't be used is refused, before any sheet or hint" with
 test "a dedication can't give away the message or the saying" with scenarios {
   scarf = each(
     "-m 'Happy birthday!' -s 7 -d 'Happy birthday, Zoë'",
+    "-s 1 -m 'Happy birthday Soren' -d 'Happy birthday, Søren'",
+    "-s 1 -m 'Well done JJ' -d 'Well done, J.J.!'",
+    `-s 1 -m Gran -d "For Gran's 80th"`,
     "-g expert -s 7 -d 'Ann, I made it long enough for two'",
   )
   outputs = each("", "--hint 1", "-o p.svg -a a.svg --hint-sheet h.svg")
@@ -262,6 +265,9 @@ test "--hint accepts a dedication, and prints just its line" with scenarios {
     expect run_command("--seed 7 --dedication \"{longest}\" --hint 3") == CommandResult {
       stdout: "3 of 3: Purls in each letter: 1 2 2 3 3 0 3 4 3 2 0 3 3 1 1 3 0 1 4 3 4 0.\n",
     }
+
+    expect run_command("-s 1 -m Gran -d 'For Grandad' --hint 2")
+      == CommandResult { stdout: "2 of 3: Carrying leaves no gaps.\n" }
 
     expect run_command("--help").stdout.contains("-d, --dedication TEXT")
   })
