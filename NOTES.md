@@ -1,10 +1,7 @@
 # Notes
 
 ## Open questions about the spec
-- May a dedication spell out the message? The ticket doesn't say, but it's printed on the puzzle and
-  the hint sheet, where rules 4 and 9 forbid that. So `-m "Happy birthday" -d "Happy birthday, Zoë"`
-  is refused. One that only shares some words with the message is printed, since nothing tells a
-  solver that they're shared. Is that the right place for the line?
+None.
 
 ## Rules that must always hold
 1. My scarf has exactly one mending, and it spells the message that was knitted in.
@@ -23,6 +20,7 @@
    writing.
 10. A dedication never changes my scarf, its border, its yarn or its hints.
 11. Without a dedication, a sheet has no trace of one, and no room is left for it.
+12. No sheet or hint comes out with a dedication that spells the message, by the rule below.
 
 ## Other rules
 - A message is put in capitals, with single spaces and straight apostrophes. Any other character is
@@ -68,7 +66,15 @@
     letters to run one way (U+202D and U+202E)
   - it has something that an SVG file can't hold: U+FFFE, U+FFFF or bytes that aren't UTF-8
   - it has more than 60 characters
-  - it has all the words of the message or saying, in a row. Capitals, accents and punctuation make
-    no difference.
+  - it spells the message or saying
+- A dedication spells the message if all the message's letters come in a row, from the start of a
+  word to the end of a word, whatever spaces or signs lie between them in either text. So "For Ann,
+  a friend" spells "Anna". One that only shares some words with the message is printed.
+  - A word is a run of letters and digits. Any apostrophe ends one, even U+02BC.
+  - Capitals, accents and unseen characters make no difference. Ø, Ł, Đ, Ð, Ħ, ı, Æ, Œ, Þ and ß count
+    as O, L, D, D, H, I, AE, OE, TH and SS.
+  - Signs that are made of letters, such as ™ and Ⓐ, are read once as signs and once as letters.
+  - A message with no letters, such as "?!", is looked for as it stands, between spaces or the ends
+    of the line.
 - The exit code is 2 for a bad option, message, dedication or hint number, and 3 if a sheet or a
   hint can't be written.

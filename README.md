@@ -20,8 +20,10 @@ Open a sheet in a browser to print it. It shrinks a little to fit US Letter.
   spaces and `. , ' ! ?`.
 - `--dedication` prints one line below the title of every sheet. It isn't knitted, so it can have
   small letters, digits, accents, signs and any alphabet that your browser has a font for, up to 60
-  characters. The solver sees it, so it's refused if it spells out the whole message. `--hint`
-  checks it too, and doesn't print it.
+  characters. `--hint` checks it too, and doesn't print it.
+- The solver sees the dedication, so it's refused if it spells out the whole message, whatever its
+  capitals, accents, spaces and signs. `Søren` spells `Soren`, and `Gran's` spells `Gran`. Other
+  spellings, such as `Mueller` for `Müller`, aren't caught.
 - The seed is printed as the scarf's number. To get an answer later, run the same command with that
   `--seed` and `--answer`.
 - `--hint N` prints one hint in place of the puzzle. Give it the scarf's `--seed`, and the same
@@ -59,7 +61,7 @@ say that a run finishes.
 - Once a seed is given, the scarf is made without the clock or any other source of chance.
 - With a dedication, no sheet or hint comes out until two checks have passed: one for text that
   can't be used, and one for giving the message away. What they refuse is only tested, and so is
-  that the line they check is the one printed. The second misses some spellings (see REVIEWS.md).
+  that the line they check is the one printed.
 
 **Checked on every scarf,** with a proof that no scarf can be made without the check
 - The message mends it, and the solver finishes it. So it has exactly one mending.
@@ -92,6 +94,8 @@ say that a run finishes.
   be without one, apart from being drawn smaller. test/print.py measures its ink in those four
   fonts, with the widest letters and piled-up accents, and checks that it touches nothing. Widths
   for alphabets that those fonts lack, such as Chinese, Hindi and Thai, are estimates.
+- That a dedication is refused just when it spells the message. Tests try the rule on lines of mixed
+  letters, accents, signs and unseen characters, against a separate model.
 - That later versions give a seed the same scarf. The sayings are pinned, and so are 224 scarves,
   with every length of message at every grade. Asking for hints changes neither of the other sheets.
 - That every daisy is needed, and is clear of the edges, the cables and other daisies. The test goes
