@@ -185,6 +185,22 @@ test "the hint sheet is saved last, and reported if it can't be" with scenarios 
   })
 }
 
+test "a mistake in another sheet's name neither replaces the puzzle nor prints it" with scenarios {
+  (mistake, complaint): (Text, CommandResult) = each(
+    ("-a x.svg --hint-sheet x.svg", refusal("the answer and the hint sheet need different files")),
+    (
+      "-a missing/a.svg",
+      CommandResult { exit_code: 3, stderr: "moths: \"missing/a.svg\": no such file or folder\n" },
+    ),
+  )
+  out = each("-o p.svg", "")
+  with_tool(() => {
+    write_file("p.svg", "kept")
+    expect run_command("-s 7 {out} {mistake}") == complaint
+    expect read_file("p.svg") == "kept"
+  })
+}
+
 // Returns the puzzle, the answer and the hint sheet that these options save.
 fn sheets_for(options: Str) -> List<Text> {
   expect run_command("{options} --out p.svg --answer a.svg --hint-sheet h.svg") == CommandResult {}
