@@ -35,3 +35,10 @@ grep -q 'need different files' err
 code=0
 "$PROGRAM" --seed 1 --hint 1 > /dev/full 2> err || code=$?
 [ $code = 3 ]
+
+# A named pipe is opened only once, since its reader stops when it's closed.
+mkfifo puzzle-pipe answer-pipe
+timeout 60 cat puzzle-pipe answer-pipe > piped &
+timeout 60 "$PROGRAM" --seed 1 --out puzzle-pipe --answer answer-pipe
+wait $!
+cat saying-easy.svg saying-easy-answer.svg | cmp - piped
