@@ -21,6 +21,7 @@ None.
 10. A dedication never changes my scarf, its border, its yarn or its hints.
 11. Without a dedication, a sheet has no trace of one, and no room is left for it.
 12. No sheet or hint comes out with a dedication that spells the message, by the rule below.
+13. A mistake in naming my files never costs me a file that I had.
 
 ## Other rules
 - A message is put in capitals, with single spaces and straight apostrophes. Any other character is
@@ -53,8 +54,9 @@ None.
   works a turned row, a cable and a daisy if the scarf has them, and for expert two pairs of
   daisies: one by subtracting, and one across a turn by adding. Those pictures are invented, and owe
   nothing to the message.
-- No two sheets can go to one file or pipe, even if the puzzle is printed to it. The puzzle is saved
-  first, then the answer, and the hint sheet last.
+- No two sheets can go to one file or pipe, even if the puzzle is printed to it.
+- New files are saved first. Only when every name has been found good is a file replaced, or a sheet
+  printed or piped. Each of those two rounds takes the puzzle, then the answer, then the hint sheet.
 - A dedication is one centered line below the scarf's number, in the same place on all three sheets.
   It stays inside the border and touches nothing. All that's below it is drawn 3% smaller to make
   room, and its own type shrinks if it's wide or has piled-up accents.

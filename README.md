@@ -34,6 +34,15 @@ Open a sheet in a browser to print it. It shrinks a little to fit US Letter.
   slide it down a hint at a time.
 - `--yarn` chooses the colors, and `charcoal` uses none. `--help` lists the rest.
 
+If two sheets' names clash, or a name is a folder or is in a missing folder, no puzzle is printed,
+and every file that was already there stays as it was. A failed run can still leave these behind:
+- New files, which are saved first. They may not match the sheets that you already had.
+- A mix of old and new sheets, if writing fails partway, as when the disk fills or a pipe can't be
+  written, or if the run is stopped. Each saved file is whole, but an earlier puzzle may have been
+  replaced, and a printed one may be cut short.
+- An empty file after `> puzzle.svg`, since the shell empties it before `moths` starts. `--out`
+  doesn't.
+
 | Grade | The hardest deduction that it needs | Cables |
 |-|-|-|
 | easy | Carry a stitch from one repeat to another | |
@@ -101,4 +110,6 @@ say that a run finishes.
 - That every daisy is needed, and is clear of the edges, the cables and other daisies. The test goes
   by the program's own solver, and on some expert scarves a person can do without one.
 - That no sheet lands on top of another, whatever their files are called.
+- That a mistake in a name costs no file. test/mistakes.py tries every mix of a dozen good and bad
+  names for the three sheets.
 - That a scarf is found at all. If the search ever gives up, it says so and exits with 1.

@@ -46,8 +46,12 @@ Options is cli.Cli {
 // A random seed is short enough to copy from a printed sheet.
 const random_seeds = 1_000_000
 
+// A sheet with no path is printed.
+type Sheet { path: Path?, svg: Text }
+
 type OneFileForBoth { first: Text, second: Text }
 type NoSuchHint { typed: Text, count: Size }
+type Rehearsed {}
 
 fn edition_for(seed: Size, grade: Grade, yarn: Yarn?) -> Edition {
   var rng = random.new(seed)
@@ -99,10 +103,32 @@ fn refuse_same_file(options: Options) {
   }
 }
 
-// Two names for a new file can't be seen to be the same until it exists, so this asks every time.
-fn save_sheet(options: Options, path: Path?, svg: Str) {
-  refuse_same_file(options)
-  io.save_or_print(path, add => add(svg))
+// Fails as saving there would, if that's for the name or its permissions, and writes nothing.
+fn rehearse_save(path: Path) {
+  io.save_or_print(path, _ => fail Rehearsed {}) catch Rehearsed(_) {}
+}
+
+// Nothing is replaced or printed until every name is known to be good.
+fn save_sheets(options: Options, sheets: [Sheet]) {
+  var waiting = List<read Sheet>()
+  for sheet in sheets {
+    // Two names for a new file can't be seen to be the same until it exists. So new files are saved
+    // at once, and this asks every time.
+    refuse_same_file(options)
+    if sheet.path is some(path) {
+      there = io.stat(path) else {
+        io.save_or_print(path, add => add(sheet.svg))
+        continue
+      }
+
+      // A pipe's reader would take a rehearsal for an empty sheet.
+      if there.kind is not :pipe { rehearse_save(path) }
+    }
+
+    waiting.push(sheet)
+  }
+
+  for sheet in waiting { io.save_or_print(sheet.path, add => add(sheet.svg)) }
 }
 
 fn run(options: Options) uses Random.below, files, Stdout {
@@ -111,7 +137,7 @@ fn run(options: Options) uses Random.below, files, Stdout {
   claim Random.below.calls.size <= 1
 
   // No sheet or hint comes out until the dedication has passed both of its checks.
-  claim before save_sheet(_, _, _) {
+  claim before save_sheets(_, _) {
     options.dedication is none or read_dedication returned _ and refuse_spoiler returned _
   }
 
@@ -139,14 +165,18 @@ fn run(options: Options) uses Random.below, files, Stdout {
   scarf = design.design(message, options.grade, edit rng)
   if options.hint is some(typed) { return print_hint(hints.lines_for(scarf), typed) }
 
-  save_sheet(options, options.out?.path(), puzzle_sheet.draw(scarf.puzzle, edition))
+  var sheets = List<Sheet>()
+  sheets.push(Sheet { path: options.out?.path(), svg: puzzle_sheet.draw(scarf.puzzle, edition) })
   if options.answer is some(file) {
-    save_sheet(options, file.path(), answer_sheet.draw(scarf, edition))
+    sheets.push(Sheet { path: file.path(), svg: answer_sheet.draw(scarf, edition) })
   }
 
   if options.hint_sheet is some(file) {
-    save_sheet(options, file.path(), hint_sheet.draw(hints.lines_for(scarf), scarf.puzzle, edition))
+    svg = hint_sheet.draw(hints.lines_for(scarf), scarf.puzzle, edition)
+    sheets.push(Sheet { path: file.path(), svg })
   }
+
+  save_sheets(options, sheets)
 }
 
 fn report(exit_code: u8, problem: Str) -> u8 {

@@ -172,7 +172,8 @@ test "the hint sheet is never saved over another sheet" with scenarios {
   })
 }
 
-test "the hint sheet is saved last, and reported if it can't be" with scenarios {
+test "a new hint sheet is saved after the other new files, and reported if it can't be"
+    with scenarios {
   with_tool(() => {
     expect run_command("-s 5 -o p.svg -a nowhere/a.svg --hint-sheet h.svg").exit_code == 3
     expect read_file("h.svg") is none

@@ -1,7 +1,7 @@
 #!/usr/bin/env python3
 # Names the three sheets in every way, good and bad. A run with a mistake has to complain of it,
 # print nothing, and leave all that was there as it was. Any other run has to deliver its sheets.
-import concurrent.futures, itertools, os, pathlib, subprocess, sys, tempfile
+import concurrent.futures, itertools, os, pathlib, stat, subprocess, sys, tempfile
 
 COMMAND = [os.environ["PROGRAM"], "--seed", "1"]
 OPTIONS = {"puzzle": "--out", "answer": "--answer", "hint sheet": "--hint-sheet"}
@@ -23,7 +23,7 @@ BAD = {
     "missing/a": "no such file or folder",
     "old-1/a": "it isn't a folder",
     "old-1/": "the path or the operation is invalid",
-    "/dev/full": "access is denied",
+    "socket": "it's a pipe, a socket or a device that can't be used here",
 }
 
 
@@ -34,7 +34,7 @@ def place_of(sheet, name):
 # Returns the exit code and complaint for the first mistake that shows as the sheets are taken in turn.
 def complaint_for(names):
     places = {sheet: place_of(sheet, name) for sheet, name in names.items()}
-    there = {"old-1", "old-2", "old-3", "stdout", "folder", "/dev/full"}
+    there = {"old-1", "old-2", "old-3", "stdout", "folder", "socket"}
     for sheet, name in names.items():
         for first, second in itertools.combinations(OPTIONS, 2):
             if places[first] == places[second] and places[first] in there:
@@ -46,17 +46,23 @@ def complaint_for(names):
             there.add(places[sheet])
 
 
+def held_by(path):
+    if path.is_symlink():
+        return path.readlink()
+    if path.is_dir():
+        return contents(path)
+    return "a socket" if path.is_socket() else path.read_bytes()
+
+
 def contents(folder):
-    return {
-        path.name: path.readlink() if path.is_symlink() else os.listdir(path) if path.is_dir() else path.read_bytes()
-        for path in folder.iterdir()
-    }
+    return {path.name: held_by(path) for path in folder.iterdir()}
 
 
 def problem_with(names):
     with tempfile.TemporaryDirectory(dir=".") as folder:
         folder = pathlib.Path(folder)
         (folder / "folder").mkdir()
+        os.mknod(folder / "socket", stat.S_IFSOCK | 0o600)
         for name in ["old-1", "old-2", "old-3"]:
             (folder / name).write_text("kept")
         for name in ["old-3", "new-1"]:
@@ -70,7 +76,7 @@ def problem_with(names):
     sheets = {place_of(sheet, name): SHEETS[sheet] for sheet, name in names.items() if place_of(sheet, name)}
     complaint = complaint_for(names)
     if (done.returncode, done.stderr.decode()) != (complaint or (0, "")):
-        return f"wrong complaint for: moths {' '.join(options)}"
+        return f"wrong complaint for: moths {' '.join(options)}: {done.returncode}, {done.stderr}"
 
     # A failed run may leave a file that it was asked for and that wasn't there before.
     if complaint:
