@@ -15,6 +15,8 @@ test "a message that can't be knitted is refused, with the reason" with scenario
     expect run_command("--message=") == refusal("the message is blank")
     expect run_command("-m 4u")
       == refusal("the sampler has no 4, only A to Z, spaces and . , ' ! ?")
+    expect run_command("-s 7 -m 'Happy\u{200b} birthday'")
+      == refusal("the sampler has no U+200B, only A to Z, spaces and . , ' ! ?")
     expect run_command("-m {"o".repeat(46)}")
       == refusal("the message has 46 characters, and a scarf holds 45")
   })
