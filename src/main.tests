@@ -1,5 +1,6 @@
 // These tests run the real main on a simulated machine.
 import crc
+import unicode
 import server/scenarios { CommandResult, read_file, run_command, write_file }
 import ./puzzle { Puzzle }
 import ./reader { between, chart_on, hints_on, layout_in, marks_in, puzzle_on }
@@ -19,6 +20,49 @@ test "a message that can't be knitted is refused, with the reason" with scenario
       == refusal("the sampler has no U+200B, only A to Z, spaces and . , ' ! ?")
     expect run_command("-m {"o".repeat(46)}")
       == refusal("the message has 46 characters, and a scarf holds 45")
+  })
+}
+
+// Returns the characters that have one of these Unicode properties.
+fn characters_with(properties: [Str]) -> Set<Char> {
+  var characters = Set<Char>()
+  for property in properties {
+    ranges = unicode.property_ranges(property) else panic("{property} is a property")
+    for range in ranges.chunks(2) {
+      for code in range[0]..=range[1] {
+        characters.add(Char.of(u32(code)) else panic("no surrogate has these properties"))
+      }
+    }
+  }
+
+  characters
+}
+
+test "a refused character is shown if it can be seen alone, and else is named by its code" {
+  var hidden = characters_with(["Default_Ignorable_Code_Point", "Cc", "Cf", "M"])
+  hidden.add('\u{2800}')
+  for character in hidden.union(characters_with(["Latin", "Greek", "Hangul", "N", "P", "S"])) {
+    code = Int(character).hex(4).upper_ascii()
+    name = if hidden.has(character) { "U+{code}" } else { "{character}" }
+    expect explain(:not_in_sampler(character))
+      == "the sampler has no {name}, only A to Z, spaces and . , ' ! ?"
+  }
+}
+
+test "a complaint about a message or a hint's number shows what's hidden in it" with scenarios {
+  (character, code): (Char, Text) = each(
+    ('\u{7}', "U+0007"),
+    ('\u{ad}', "U+00AD"),
+    ('\u{301}', "U+0301"),
+    ('\u{200e}', "U+200E"),
+    ('\u{2800}', "U+2800"),
+    ('\u{e0041}', "U+E0041"),
+  )
+  with_tool(() => {
+    expect run_command("-s 7 -m 'Hi{character}'")
+      == refusal("the sampler has no {code}, only A to Z, spaces and . , ' ! ?")
+    expect run_command("-s 7 --hint '{character}2'")
+      == refusal("there's no hint <{code}>2: this scarf has 3, numbered from 1")
   })
 }
 
