@@ -26,6 +26,8 @@ None.
 ## Other rules
 - A message is put in capitals, with single spaces and straight apostrophes. Any other character is
   refused, and never dropped, even one that can't be seen.
+- That complaint names an unseen or control character, a separate accent or a blank Braille cell by
+  its code, as in "the sampler has no U+200B". So does one about a hint's number: "2<U+200B>".
 - A repeat is the message and one space. One with fewer than five letters gets more spaces.
 - As in a knitting chart, row 1 is at the bottom and runs from right to left.
 - Columns count from the left, and are numbered on the puzzle and on the answer's chart.

@@ -1,6 +1,7 @@
 // A line that says who the sheets are for. It's printed and not knitted, so it needs no sampler.
 import system
 import unicode
+import ./characters { is_mark }
 import ./sampler { Message }
 
 pub const max_characters = 60
@@ -96,11 +97,6 @@ table bare_letter(letter: Char) -> Text {
   'þ'        => "th"
   'ß'        => "ss"
   else       => "{letter}"
-}
-
-// Whether it's an accent or some other sign that belongs to the letter before it.
-fn is_mark(character: Char) -> Bool {
-  unicode.category(character) is :nonspacing_mark | :spacing_mark | :enclosing_mark
 }
 
 // SVG can't fit text to a space, so these two give the room that a line may need in a wide font, in

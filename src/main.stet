@@ -3,6 +3,7 @@ import io
 import random
 import system
 import ./answer_sheet
+import ./characters { code_of, needs_code }
 import ./dedication { DedicationError, read_dedication, refuse_spoiler }
 import ./design
 import ./embroidery { Border }
@@ -65,8 +66,10 @@ fn explain(problem: MessageError) -> Text {
     :blank => "the message is blank"
     :too_long(size) =>
       "the message has {size} characters, and a scarf holds {sampler.max_characters}"
-    :not_in_sampler(character) =>
-      "the sampler has no {character}, only A to Z, spaces and . , ' ! ?"
+    :not_in_sampler(character) => {
+      name = if needs_code(character) { code_of(character) } else { "{character}" }
+      "the sampler has no {name}, only A to Z, spaces and . , ' ! ?"
+    }
   }
 }
 
@@ -75,8 +78,7 @@ fn explain_dedication(problem: DedicationError) -> Text {
     :blank => "the dedication is blank"
     :too_long(size) =>
       "the dedication has {size} characters, and the limit is {dedication.max_characters}"
-    :control(character) =>
-      "the dedication has a control character, U+{Int(character).hex(4).upper_ascii()}"
+    :control(character) => "the dedication has a control character, {code_of(character)}"
     :not_text => "the dedication has bytes that aren't text in UTF-8"
     :spells_message => "the dedication spells out the scarf's message, and would give it away"
   }
@@ -87,7 +89,8 @@ fn print_hint(lines: [Text], typed: Str) {
   if typed.to_int() is some(number) and 1 <= number <= lines.size {
     io.write_stdout("{lines[number - 1]}\n")
   } else {
-    fail NoSuchHint { typed, count: lines.size }
+    shown = typed.char_list().map(it => if needs_code(it) { "<{code_of(it)}>" } else { "{it}" })
+    fail NoSuchHint { typed: shown.join(""), count: lines.size }
   }
 }
 
