@@ -285,6 +285,7 @@ test "a dedication adds its line and makes room for it, and changes nothing else
 test "a dedication that can't be used is refused, before any sheet or hint" with scenarios {
   (typed, problem): (Text, Text) = each(
     (" \t ", "is blank"),
+    ("\u{2800}", "is blank"),
     ("For Ann\u{7}", "has a control character, U+0007"),
     ("For Ann\u{ffff}", "has bytes that aren't text in UTF-8"),
     (
@@ -333,6 +334,15 @@ test "--hint accepts a dedication, and prints just its line" with scenarios {
       == CommandResult { stdout: "2 of 3: Carrying leaves no gaps.\n" }
 
     expect run_command("--help").stdout.contains("-d, --dedication TEXT")
+  })
+}
+
+test "a dedication of 60 can have a mark of direction too, which is printed" with scenarios {
+  line = "For Zoe and Renee, from Bjorn, at Chloe's cafe, 6 Jan. 2027!\u{200e}"
+  with_tool(() => {
+    expect run_command("-s 7 -d \"{line}\" --hint 2")
+      == CommandResult { stdout: "2 of 3: Carrying leaves no gaps.\n" }
+    expect sheets_for("-s 7 -d \"{line}\"").all(sheet => sheet.contains("2027!\u{200e}</text>"))
   })
 }
 
