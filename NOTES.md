@@ -64,8 +64,11 @@ None.
   room, and its own type shrinks if it's wide or has piled-up accents.
 - A dedication is spaced as a message is, and is otherwise printed as it was typed. Its characters
   are counted as a reader sees them, so a letter with its accents is one, and so is an emoji.
+- Unseen characters are those that Unicode calls ignorable, such as marks of direction, soft hyphens
+  and zero-width spaces. They stay in the printed line, but count for nothing, and nor does a space
+  that would be tidied away without them. A blank Braille cell (U+2800) counts as one.
 - A dedication is refused before anything is printed or saved, even with `--hint`, if:
-  - it's blank, or has only characters that can't be seen
+  - it's blank, or has only spaces, unseen characters and blank Braille cells
   - it has a control character other than a tab or a line break, or one of the two that force
     letters to run one way (U+202D and U+202E)
   - it has something that an SVG file can't hold: U+FFFE, U+FFFF or bytes that aren't UTF-8

@@ -20,7 +20,8 @@ Open a sheet in a browser to print it. It shrinks a little to fit US Letter.
   spaces and `. , ' ! ?`.
 - `--dedication` prints one line below the title of every sheet. It isn't knitted, so it can have
   small letters, digits, accents, signs and any alphabet that your browser has a font for, up to 60
-  characters. `--hint` checks it too, and doesn't print it.
+  characters. Unseen ones, such as marks of direction, don't count. `--hint` checks it too, and
+  doesn't print it.
 - The solver sees the dedication, so it's refused if it spells out the whole message, whatever its
   capitals, accents, spaces and signs. `Søren` spells `Soren`, and `Gran's` spells `Gran`. Other
   spellings, such as `Mueller` for `Müller`, aren't caught.

@@ -1,7 +1,7 @@
 // A line that says who the sheets are for. It's printed and not knitted, so it needs no sampler.
 import system
 import unicode
-import ./characters { is_mark }
+import ./characters { has_no_ink, is_mark }
 import ./sampler { Message }
 
 pub const max_characters = 60
@@ -19,14 +19,21 @@ pub fn read_dedication(typed: Str) -> Text {
     if character is '\u{fffe}' | '\u{ffff}' { fail DedicationError.not_text }
   }
 
-  if line.char_list().all(it => it == ' ' or unicode.is_default_ignorable(it)) {
-    fail DedicationError.blank
-  }
+  if line.char_list().all(it => it == ' ' or has_no_ink(it)) { fail DedicationError.blank }
 
-  size = unicode.grapheme_count(line)
+  size = size_as_seen(line)
   if size > max_characters { fail DedicationError.too_long(size) }
   line
 }
+
+// Counts the characters that a reader sees. An unseen one that's part of another, as a joiner is in
+// an emoji, has to stay, or that would fall into several.
+fn size_as_seen(line: Str) -> Int {
+  spaced = unicode.words(line).filter(word => not is_unseen(word)).join(" ")
+  unicode.grapheme_count(unicode.graphemes(spaced).filter(it => not is_unseen(it)).join(""))
+}
+
+fn is_unseen(text: Str) -> Bool { text.char_list().all(it => unicode.is_default_ignorable(it)) }
 
 // The two overrides would show letters in another order than they were typed. Joiners and the other
 // marks of direction are allowed, since some alphabets need them.
