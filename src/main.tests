@@ -300,18 +300,31 @@ test "a dedication that can't be used is refused, before any sheet or hint" with
   })
 }
 
-test "a dedication can't give away the message or the saying" with scenarios {
+test "a dedication can't give away the message" with scenarios {
   scarf = each(
     "-m 'Happy birthday!' -s 7 -d 'Happy birthday, Zoë'",
     "-s 1 -m 'Happy birthday Soren' -d 'Happy birthday, Søren'",
     "-s 1 -m 'Well done JJ' -d 'Well done, J.J.!'",
     `-s 1 -m Gran -d "For Gran's 80th"`,
-    "-g expert -s 7 -d 'Ann, I made it long enough for two'",
   )
   outputs = each("", "--hint 1", "-o p.svg -a a.svg --hint-sheet h.svg")
   with_tool(() => {
     expect run_command("{scarf} {outputs}")
       == refusal("the dedication spells out the scarf's message, and would give it away")
+    expect ["p.svg", "a.svg", "h.svg"].all(name => read_file(name) is none)
+  })
+}
+
+const spells_saying = "the dedication spells out this scarf's saying, so try another seed"
+
+test "a dedication can't give away the saying, and the giver is told what to do" with scenarios {
+  scarf = each(
+    "-g expert -s 7 -d 'Ann, I made it long enough for two'",
+    "-s 4 -d 'For Ann. You belong here'",
+  )
+  outputs = each("", "--hint 1", "-o p.svg -a a.svg --hint-sheet h.svg")
+  with_tool(() => {
+    expect run_command("{scarf} {outputs}") == refusal(spells_saying)
     expect ["p.svg", "a.svg", "h.svg"].all(name => read_file(name) is none)
   })
 }
