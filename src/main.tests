@@ -300,6 +300,9 @@ test "a dedication that can't be used is refused, before any sheet or hint" with
   })
 }
 
+const spells_message = "the dedication spells out the scarf's message, and would give it away"
+const spells_saying = "the dedication spells out this scarf's saying, so try another seed"
+
 test "a dedication can't give away the message" with scenarios {
   scarf = each(
     "-m 'Happy birthday!' -s 7 -d 'Happy birthday, Zoë'",
@@ -309,13 +312,10 @@ test "a dedication can't give away the message" with scenarios {
   )
   outputs = each("", "--hint 1", "-o p.svg -a a.svg --hint-sheet h.svg")
   with_tool(() => {
-    expect run_command("{scarf} {outputs}")
-      == refusal("the dedication spells out the scarf's message, and would give it away")
+    expect run_command("{scarf} {outputs}") == refusal(spells_message)
     expect ["p.svg", "a.svg", "h.svg"].all(name => read_file(name) is none)
   })
 }
-
-const spells_saying = "the dedication spells out this scarf's saying, so try another seed"
 
 test "a dedication can't give away the saying, and the giver is told what to do" with scenarios {
   scarf = each(
@@ -326,6 +326,28 @@ test "a dedication can't give away the saying, and the giver is told what to do"
   with_tool(() => {
     expect run_command("{scarf} {outputs}") == refusal(spells_saying)
     expect ["p.svg", "a.svg", "h.svg"].all(name => read_file(name) is none)
+  })
+}
+
+test "a spoiler's complaint says to try another seed just when that can help" with scenarios {
+  grade = each(Grade.all)
+  with_tool(() => {
+    said = List.filled_by(6, seed => {
+      answer = sheets_for("-g {grade} -s {seed}")[1]
+      between(between(answer, "id=\"message\"", "/text>"), ">", "<").replace("&#39;", "'")
+    })
+
+    for saying in said {
+      for seed, knitted in said {
+        options = "-g {grade} -s {seed} -d \"{saying}\" --hint 1"
+        expect run_command("{options} -m \"{saying}\"") == refusal(spells_message)
+        if knitted == saying {
+          expect run_command(options) == refusal(spells_saying)
+        } else {
+          expect run_command(options).exit_code == 0
+        }
+      }
+    }
   })
 }
 
