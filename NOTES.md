@@ -73,7 +73,7 @@ None.
     letters to run one way (U+202D and U+202E)
   - it has something that an SVG file can't hold: U+FFFE, U+FFFF or bytes that aren't UTF-8
   - it has more than 60 characters
-  - it spells the message or saying
+  - it spells the message or saying. For a saying, the complaint says to try another seed.
 - A dedication spells the message if all the message's letters come in a row, from the start of a
   word to the end of a word, whatever spaces or signs lie between them in either text. So "For Ann,
   a friend" spells "Anna". One that only shares some words with the message is printed.

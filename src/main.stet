@@ -73,13 +73,15 @@ fn explain(problem: MessageError) -> Text {
   }
 }
 
-fn explain_dedication(problem: DedicationError) -> Text {
+fn explain_dedication(problem: DedicationError, options: Options) -> Text {
   match problem {
     :blank => "the dedication is blank"
     :too_long(size) =>
       "the dedication has {size} characters, and the limit is {dedication.max_characters}"
     :control(character) => "the dedication has a control character, {code_of(character)}"
     :not_text => "the dedication has bytes that aren't text in UTF-8"
+    :spells_message if options.message is none =>
+      "the dedication spells out this scarf's saying, so try another seed"
     :spells_message => "the dedication spells out the scarf's message, and would give it away"
   }
 }
@@ -191,7 +193,7 @@ fn main() -> u8 {
   run(options) catch e {
     return match e {
       MessageError(problem) => report(2, explain(problem))
-      DedicationError(problem) => report(2, explain_dedication(problem))
+      DedicationError(problem) => report(2, explain_dedication(problem, options))
       OneFileForBoth(both) =>
         report(2, "the {both.first} and the {both.second} need different files")
       NoSuchHint(hint) =>
