@@ -66,7 +66,8 @@ None.
   are counted as a reader sees them, so a letter with its accents is one, and so is an emoji.
 - Unseen characters are those that Unicode calls ignorable, such as marks of direction, soft hyphens
   and zero-width spaces. They stay in the printed line, but count for nothing, and nor does a space
-  that would be tidied away without them. A blank Braille cell (U+2800) counts as one.
+  that would be tidied away without them. A blank Braille cell (U+2800) counts as one, and so does a
+  Korean filler such as U+3164, since they take up room.
 - A dedication is refused before anything is printed or saved, even with `--hint`, if:
   - it's blank, or has only spaces, unseen characters and blank Braille cells
   - it has a control character other than a tab or a line break, or one of the two that force
@@ -78,8 +79,8 @@ None.
   word to the end of a word, whatever spaces or signs lie between them in either text. So "For Ann,
   a friend" spells "Anna". One that only shares some words with the message is printed.
   - A word is a run of letters and digits. Any apostrophe ends one, even U+02BC.
-  - Capitals, accents and unseen characters make no difference. Ø, Ł, Đ, Ð, Ħ, ı, Æ, Œ, Þ and ß count
-    as O, L, D, D, H, I, AE, OE, TH and SS.
+  - Capitals, accents and unseen characters make no difference. Ø, Ł, Đ, Ð, Ħ, ı, Æ, Œ, Þ and ß
+    count as O, L, D, D, H, I, AE, OE, TH and SS.
   - Signs that are made of letters, such as ™ and Ⓐ, are read once as signs and once as letters.
   - A message with no letters, such as "?!", is looked for as it stands, between spaces or the ends
     of the line.

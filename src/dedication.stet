@@ -29,11 +29,15 @@ pub fn read_dedication(typed: Str) -> Text {
 // Counts the characters that a reader sees. An unseen one that's part of another, as a joiner is in
 // an emoji, has to stay, or that would fall into several.
 fn size_as_seen(line: Str) -> Int {
-  spaced = unicode.words(line).filter(word => not is_unseen(word)).join(" ")
-  unicode.grapheme_count(unicode.graphemes(spaced).filter(it => not is_unseen(it)).join(""))
+  spaced = unicode.words(line).filter(word => not takes_no_room(word)).join(" ")
+  unicode.grapheme_count(unicode.graphemes(spaced).filter(it => not takes_no_room(it)).join(""))
 }
 
-fn is_unseen(text: Str) -> Bool { text.char_list().all(it => unicode.is_default_ignorable(it)) }
+// The only ignorable letters are Korean fillers, which a browser draws as gaps. If they counted for
+// nothing, they could push the line over the border.
+fn takes_no_room(text: Str) -> Bool {
+  text.char_list().all(it => unicode.is_default_ignorable(it) and not unicode.is_letter(it))
+}
 
 // The two overrides would show letters in another order than they were typed. Joiners and the other
 // marks of direction are allowed, since some alphabets need them.

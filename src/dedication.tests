@@ -64,6 +64,14 @@ test "unseen characters count for nothing wherever they are, and stay in the lin
   }
 }
 
+test "a blank that takes up room counts as one" {
+  blank = each("\u{2800}", "\u{115f}", "\u{1160}", "\u{3164}", "\u{ffa0}")
+  full = "a{blank}".repeat(30)
+  expect read_dedication(full) == full
+  expect read_dedication("{full}a") fails :too_long(61)
+  expect read_dedication(blank) fails :blank
+}
+
 test "a line is blank until it has something to see" (seed: u32) {
   var rng = random.new(seed), line = ""
   for _ in 0..rng.below(20) {
