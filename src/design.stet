@@ -106,7 +106,7 @@ fn propose(message: Message, lengths: Lengths, grade: Grade, edit rng: Rng) -> P
   daisies = sew_everywhere(edit fabric, edit rng)
   if not is_within_grade(fabric, lengths, grade) { return none }
 
-  // Keep only the daisies that are needed, and by preference those that take some thought.
+  // Keep only the daisies that the solver needs, and by preference those that take some thought.
   for cell in daisies.sorted_by(cell => not fabric.is_giveaway(cell)) {
     fabric.unpick_daisy(cell)
     if not is_within_grade(fabric, lengths, grade) { fabric.sew_daisy(cell) }

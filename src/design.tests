@@ -6,7 +6,11 @@ test "every message gets a scarf, with plenty to mend" (message: Message, grade:
   expect marks.size / 4 <= marks.count(mark => mark is :eaten) <= marks.size * 3 / 5
 }
 
-test "every daisy is needed" (message: Message, grade: Grade, seed: u32) {
+test "the solver needs each daisy to finish within the grade" (
+  message: Message,
+  grade: Grade,
+  seed: u32,
+) {
   var rng = random.new(seed)
   puzzle = design(message, grade, edit rng).puzzle
   expect puzzle.marks.any(mark => mark is :daisy(_)) == (grade != :easy)
