@@ -18,7 +18,7 @@ test "a message that can't be knitted is refused, with the reason" with scenario
       == refusal("the sampler has no 4, only A to Z, spaces and . , ' ! ?")
     expect run_command("-s 7 -m 'Happy\u{200b} birthday'")
       == refusal("the sampler has no U+200B, only A to Z, spaces and . , ' ! ?")
-    expect run_command("-m {"o".repeat(46)}")
+    expect run_command("-s 7 -m {"o".repeat(46)}")
       == refusal("the message has 46 characters, and a scarf holds 45")
   })
 }
@@ -54,6 +54,7 @@ test "a complaint about a message or a hint's number shows what's hidden in it" 
     ('\u{7}', "U+0007"),
     ('\u{ad}', "U+00AD"),
     ('\u{301}', "U+0301"),
+    ('\u{200b}', "U+200B"),
     ('\u{200e}', "U+200E"),
     ('\u{2800}', "U+2800"),
     ('\u{e0041}', "U+E0041"),
@@ -63,6 +64,8 @@ test "a complaint about a message or a hint's number shows what's hidden in it" 
       == refusal("the sampler has no {code}, only A to Z, spaces and . , ' ! ?")
     expect run_command("-s 7 --hint '{character}2'")
       == refusal("there's no hint <{code}>2: this scarf has 3, numbered from 1")
+    expect run_command("-s 7 --hint '2{character}'")
+      == refusal("there's no hint 2<{code}>: this scarf has 3, numbered from 1")
   })
 }
 
@@ -139,6 +142,10 @@ test "--hint prints one line in place of the puzzle" with scenarios {
       "5 of 23: The repeat has 43 letters, and starts again at row 11, column 7; row 22, column 11.",
     ),
     ("--seed 7 --hint 2", "2 of 3: Carrying leaves no gaps."),
+    (
+      "-s 2 -m '  you’re \t so loved! ' --hint 3",
+      "3 of 3: Purls in each letter: 3 4 3 4 2 2 0 3 4 0 2 4 3 2 1 4 0.",
+    ),
     ("--message Hi --grade medium --seed 3 --hint 9", "9 of 9: Purls in each letter: 1 2 0 0 0."),
     (
       "{expert} --hint 1",
@@ -292,8 +299,9 @@ test "a dedication that can't be used is refused, before any sheet or hint" with
       "For Zoe and Renee, from Bjorn, at Chloe's cafe, 16 Jan. 2027!",
       "has 61 characters, and the limit is 60",
     ),
+    ("a\u{3164}".repeat(30) + "a", "has 61 characters, and the limit is 60"),
   )
-  outputs = each("", "--hint 1", "-o p.svg -a a.svg --hint-sheet h.svg")
+  outputs = each("", "--hint 1", "--hint 2", "-o p.svg -a a.svg --hint-sheet h.svg")
   with_tool(() => {
     expect run_command("--seed 7 -d \"{typed}\" {outputs}") == refusal("the dedication {problem}")
     expect ["p.svg", "a.svg", "h.svg"].all(name => read_file(name) is none)
@@ -309,6 +317,7 @@ test "a dedication can't give away the message" with scenarios {
     "-s 1 -m 'Happy birthday Soren' -d 'Happy birthday, Søren'",
     "-s 1 -m 'Well done JJ' -d 'Well done, J.J.!'",
     `-s 1 -m Gran -d "For Gran's 80th"`,
+    "-s 1 -m Gran -d 'For Gr\u{3164}an™'",
   )
   outputs = each("", "--hint 1", "-o p.svg -a a.svg --hint-sheet h.svg")
   with_tool(() => {
@@ -367,6 +376,9 @@ test "--hint accepts a dedication, and prints just its line" with scenarios {
 
     expect run_command("-s 1 -m Gran -d 'For Grandad' --hint 2")
       == CommandResult { stdout: "2 of 3: Carrying leaves no gaps.\n" }
+
+    expect run_command("-s 1 -m '?!' -d 'Well?!' --hint 3")
+      == CommandResult { stdout: "3 of 3: Purls in each letter: 5 4 0 0 0.\n" }
 
     expect run_command("--help").stdout.contains("-d, --dedication TEXT")
   })
