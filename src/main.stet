@@ -12,8 +12,9 @@ import ./hints
 import ./page { Edition }
 import ./puzzle_sheet
 import ./sampler { MessageError }
+import ./saving { OneFileForBoth, Sheet, save_sheets }
 import ./sayings
-import ./scarf { Grade }
+import ./scarf { Grade, Scarf }
 import ./thread { Yarn }
 
 // Prints a puzzle as an SVG sheet: a moth-eaten scarf with a message knitted into it.
@@ -47,12 +48,7 @@ Options is cli.Cli {
 // A random seed is short enough to copy from a printed sheet.
 const random_seeds = 1_000_000
 
-// A sheet with no path is printed.
-type Sheet { path: Path?, svg: Text }
-
-type OneFileForBoth { first: Text, second: Text }
 type NoSuchHint { typed: Text, count: Size }
-type Rehearsed {}
 
 fn edition_for(seed: Size, grade: Grade, yarn: Yarn?) -> Edition {
   var rng = random.new(seed)
@@ -96,44 +92,21 @@ fn print_hint(lines: [Text], typed: Str) {
   }
 }
 
-fn refuse_same_file(options: Options) {
-  // A puzzle that's printed goes somewhere too, which may be a file that the shell has opened.
-  var sheets: List<(Text, Path)> = [("puzzle", options.out?.path() else "/dev/stdout")]
-  if options.answer is some(file) { sheets.push(("answer", file.path())) }
-  if options.hint_sheet is some(file) { sheets.push(("hint sheet", file.path())) }
-  for at, (second, path) in sheets {
-    for (first, earlier) in sheets[..at] {
-      if io.is_same_file(earlier, path) { fail OneFileForBoth { first, second } }
-    }
-  }
-}
-
-// Fails as saving there would, if that's for the name or its permissions, and writes nothing.
-fn rehearse_save(path: Path) {
-  io.save_or_print(path, _ => fail Rehearsed {}) catch Rehearsed(_) {}
-}
-
-// Nothing is replaced or printed until every name is known to be good.
-fn save_sheets(options: Options, sheets: [Sheet]) {
-  var waiting = List<read Sheet>()
-  for sheet in sheets {
-    // Two names for a new file can't be seen to be the same until it exists. So new files are saved
-    // at once, and this asks every time.
-    refuse_same_file(options)
-    if sheet.path is some(path) {
-      there = io.stat(path) else {
-        io.save_or_print(path, add => add(sheet.svg))
-        continue
-      }
-
-      // A pipe's reader would take a rehearsal for an empty sheet.
-      if there.kind is not :pipe { rehearse_save(path) }
-    }
-
-    waiting.push(sheet)
+// Draws the puzzle, and each other sheet that was asked for.
+fn draw_sheets(scarf: Scarf, edition: Edition, options: Options) -> List<Sheet> {
+  var sheets = List<Sheet>()
+  puzzle = puzzle_sheet.draw(scarf.puzzle, edition)
+  sheets.push(Sheet { name: "puzzle", path: options.out?.path(), svg: puzzle })
+  if options.answer is some(file) {
+    sheets.push(Sheet { name: "answer", path: file.path(), svg: answer_sheet.draw(scarf, edition) })
   }
 
-  for sheet in waiting { io.save_or_print(sheet.path, add => add(sheet.svg)) }
+  if options.hint_sheet is some(file) {
+    svg = hint_sheet.draw(hints.lines_for(scarf), scarf.puzzle, edition)
+    sheets.push(Sheet { name: "hint sheet", path: file.path(), svg })
+  }
+
+  sheets
 }
 
 fn run(options: Options) uses Random.below, files, Stdout {
@@ -142,7 +115,7 @@ fn run(options: Options) uses Random.below, files, Stdout {
   claim Random.below.calls.size <= 1
 
   // No sheet or hint comes out until the dedication has passed both of its checks.
-  claim before save_sheets(_, _) {
+  claim before save_sheets(_) {
     options.dedication is none or read_dedication returned _ and refuse_spoiler returned _
   }
 
@@ -169,19 +142,7 @@ fn run(options: Options) uses Random.below, files, Stdout {
 
   scarf = design.design(message, options.grade, edit rng)
   if options.hint is some(typed) { return print_hint(hints.lines_for(scarf), typed) }
-
-  var sheets = List<Sheet>()
-  sheets.push(Sheet { path: options.out?.path(), svg: puzzle_sheet.draw(scarf.puzzle, edition) })
-  if options.answer is some(file) {
-    sheets.push(Sheet { path: file.path(), svg: answer_sheet.draw(scarf, edition) })
-  }
-
-  if options.hint_sheet is some(file) {
-    svg = hint_sheet.draw(hints.lines_for(scarf), scarf.puzzle, edition)
-    sheets.push(Sheet { path: file.path(), svg })
-  }
-
-  save_sheets(options, sheets)
+  save_sheets(draw_sheets(scarf, edition, options))
 }
 
 fn report(exit_code: u8, problem: Str) -> u8 {
