@@ -11,8 +11,13 @@ pub fn has_no_ink(character: Char) -> Bool {
   unicode.is_default_ignorable(character) or character == '\u{2800}'
 }
 
-// Whether a complaint has to give its code, since it wouldn't show by itself.
-pub fn needs_code(character: Char) -> Bool {
+// Writes a character for a complaint. One that wouldn't show by itself is given by its code, with
+// `before` and `after` to set that off from any text around it.
+pub fn name_of(character: Char, before: Str = "", after: Str = "") -> Text {
+  if needs_code(character) { "{before}{code_of(character)}{after}" } else { "{character}" }
+}
+
+fn needs_code(character: Char) -> Bool {
   has_no_ink(character) or is_mark(character) or unicode.category(character) is :control | :format
 }
 

@@ -3,7 +3,7 @@ import io
 import random
 import system
 import ./answer_sheet
-import ./characters { code_of, needs_code }
+import ./characters { code_of, name_of }
 import ./dedication { DedicationError, read_dedication, refuse_spoiler }
 import ./design
 import ./embroidery { Border }
@@ -62,10 +62,8 @@ fn explain(problem: MessageError) -> Text {
     :blank => "the message is blank"
     :too_long(size) =>
       "the message has {size} characters, and a scarf holds {sampler.max_characters}"
-    :not_in_sampler(character) => {
-      name = if needs_code(character) { code_of(character) } else { "{character}" }
-      "the sampler has no {name}, only A to Z, spaces and . , ' ! ?"
-    }
+    :not_in_sampler(character) =>
+      "the sampler has no {name_of(character)}, only A to Z, spaces and . , ' ! ?"
   }
 }
 
@@ -87,7 +85,7 @@ fn print_hint(lines: [Text], typed: Str) {
   if typed.to_int() is some(number) and 1 <= number <= lines.size {
     io.write_stdout("{lines[number - 1]}\n")
   } else {
-    shown = typed.char_list().map(it => if needs_code(it) { "<{code_of(it)}>" } else { "{it}" })
+    shown = typed.char_list().map(it => name_of(it, before: "<", after: ">"))
     fail NoSuchHint { typed: shown.join(""), count: lines.size }
   }
 }
