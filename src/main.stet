@@ -4,7 +4,7 @@ import random
 import system
 import ./answer_sheet
 import ./characters { code_of, name_of }
-import ./dedication { DedicationError, read_dedication, refuse_spoiler }
+import ./dedication { DedicationError, read_dedication }
 import ./design
 import ./embroidery { Border }
 import ./hint_sheet
@@ -15,6 +15,7 @@ import ./sampler { MessageError }
 import ./saving { OneFileForBoth, Sheet, save_sheets }
 import ./sayings
 import ./scarf { Grade, Scarf }
+import ./spoiler { SpellsMessage, refuse_spoiler }
 import ./thread { Yarn }
 
 // Prints a puzzle as an SVG sheet: a moth-eaten scarf with a message knitted into it.
@@ -67,16 +68,21 @@ fn explain(problem: MessageError) -> Text {
   }
 }
 
-fn explain_dedication(problem: DedicationError, options: Options) -> Text {
+fn explain_dedication(problem: DedicationError) -> Text {
   match problem {
     :blank => "the dedication is blank"
     :too_long(size) =>
       "the dedication has {size} characters, and the limit is {dedication.max_characters}"
     :control(character) => "the dedication has a control character, {code_of(character)}"
     :not_text => "the dedication has bytes that aren't text in UTF-8"
-    :spells_message if options.message is none =>
-      "the dedication spells out this scarf's saying, so try another seed"
-    :spells_message => "the dedication spells out the scarf's message, and would give it away"
+  }
+}
+
+fn explain_spoiler(options: Options) -> Text {
+  if options.message is none {
+    "the dedication spells out this scarf's saying, so try another seed"
+  } else {
+    "the dedication spells out the scarf's message, and would give it away"
   }
 }
 
@@ -152,7 +158,8 @@ fn main() -> u8 {
   run(options) catch e {
     return match e {
       MessageError(problem) => report(2, explain(problem))
-      DedicationError(problem) => report(2, explain_dedication(problem, options))
+      DedicationError(problem) => report(2, explain_dedication(problem))
+      SpellsMessage(_) => report(2, explain_spoiler(options))
       OneFileForBoth(both) =>
         report(2, "the {both.first} and the {both.second} need different files")
       NoSuchHint(hint) =>

@@ -1,9 +1,9 @@
 // An A4 page, measured in tenths of a millimeter, with its border and heading.
 import markup
-import ./dedication
 import ./embroidery { Border }
 import ./scarf { Grade }
 import ./thread { Yarn }
+import ./type_size
 
 const width = 2100
 const height = 2970
@@ -51,10 +51,7 @@ pub fn sheet(edition: Edition, remark: Str, parts: [Html]) -> Text {
 // Sets a dedication below the subtitle. A sheet may be full, so its parts make room by shrinking a
 // little toward the foot of the page, which frees the band from 364 to 460.
 fn dedicated(line: Str, parts: [Html], yarn: Yarn) -> Html {
-  room_below = 34
-  to_fit_across = F64(100 * (right - left)) / F64(dedication.width_of(line))
-  to_fit_down = F64(100 * room_below) / F64(dedication.depth_of(line))
-  size = (100.0 * min(44.0, min(to_fit_across, to_fit_down))).floor() / 100.0
+  size = type_size.to_fit(line, room_across: right - left, room_below: 34)
 
   // The widths are those of unscaled fonts. The line runs the way that its first letter does.
   """
