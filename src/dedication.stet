@@ -1,7 +1,7 @@
 // A line that says who the sheets are for. It's printed and not knitted, so it needs no sampler.
 import system
 import unicode
-import ./characters { has_no_ink }
+import ./characters { kind_of }
 
 pub const max_characters = 60
 
@@ -18,7 +18,7 @@ pub fn read_dedication(typed: Str) -> Text {
     if character is '\u{fffe}' | '\u{ffff}' { fail DedicationError.not_text }
   }
 
-  if line.char_list().all(it => it == ' ' or has_no_ink(it)) { fail DedicationError.blank }
+  if line.char_list().all(it => it == ' ' or not kind_of(it).has_ink) { fail DedicationError.blank }
 
   size = size_as_seen(line)
   if size > max_characters { fail DedicationError.too_long(size) }
@@ -28,15 +28,11 @@ pub fn read_dedication(typed: Str) -> Text {
 // Counts the characters that a reader sees. An unseen one that's part of another, as a joiner is in
 // an emoji, has to stay, or that would fall into several.
 fn size_as_seen(line: Str) -> Int {
-  spaced = unicode.words(line).filter(word => not takes_no_room(word)).join(" ")
-  unicode.grapheme_count(unicode.graphemes(spaced).filter(it => not takes_no_room(it)).join(""))
+  spaced = unicode.words(line).filter(word => is_counted(word)).join(" ")
+  unicode.grapheme_count(unicode.graphemes(spaced).filter(it => is_counted(it)).join(""))
 }
 
-// The only ignorable letters are Korean fillers, which a browser draws as gaps. If they counted for
-// nothing, they could push the line over the border.
-fn takes_no_room(text: Str) -> Bool {
-  text.char_list().all(it => unicode.is_default_ignorable(it) and not unicode.is_letter(it))
-}
+fn is_counted(text: Str) -> Bool { text.char_list().any(it => kind_of(it).is_counted) }
 
 // The two overrides would show letters in another order than they were typed. Joiners and the other
 // marks of direction are allowed, since some alphabets need them.

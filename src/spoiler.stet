@@ -1,7 +1,7 @@
 // Looks for the message in a dedication. The puzzle and the hint sheet carry the dedication, and
 // neither may tell a solver the message.
 import unicode
-import ./characters { is_mark }
+import ./characters { is_mark, kind_of }
 import ./sampler { Message }
 
 pub type SpellsMessage {}
@@ -42,7 +42,7 @@ fn without_signs(text: Str) -> Text {
 fn bare_words(text: Str) -> List<Text> {
   var bare = ""
   for character in unicode.nfkd(text).chars {
-    if is_mark(character) or unicode.is_default_ignorable(character) { continue }
+    if is_mark(character) or not kind_of(character).is_read { continue }
     bare.add(if is_in_word(character) { bare_letter(unicode.lower_char(character)) } else { " " })
   }
 

@@ -20,6 +20,7 @@ test is_spoiler {
   "You´re a star", "You're a star"                => true
   "For Gran's 80th", "Gran"                       => true
   "For Gran\u{2bc}s 80th", "Gran"                 => true
+  "For Gran\u{2800}dad", "Gran"                   => true
   "For Ⓖⓡⓐⓝ", "Gran"                              => true
   "For Ann, a friend", "Anna"                     => true
   "Well ?!", "?!"                                 => true
@@ -27,6 +28,7 @@ test is_spoiler {
   "Happy 80th birthday", "Happy birthday"         => false
   "For Philip, from his hippo", "Hi"              => false
   "For Grandad", "Gran"                           => false
+  "For Gran\u{3164}dad", "Gran"                   => false
   "For Müller", "Mueller"                         => false
   "Well?!", "?!"                                  => false
   "♥", "?!"                                       => false

@@ -1,7 +1,7 @@
 // Chooses the size of a dedication's type. SVG can't fit text to a space, so this estimates the
 // room that a line may need in a wide font. Widths and depths are in hundredths of the type's size.
 import unicode
-import ./characters { is_mark }
+import ./characters { is_mark, kind_of }
 
 const usual_size = 44.0
 
@@ -15,7 +15,7 @@ pub fn to_fit(line: Str, room_across: Int, room_below: Int) -> F64 {
 
 fn width_of(line: Str) -> Int {
   unicode.nfc(line).char_list().sum(character => {
-    if unicode.is_default_ignorable(character) {
+    if not kind_of(character).is_measured {
       0
     } else if is_mark(character) {
       60  // A font that lacks a mark draws a box for it.
