@@ -3,7 +3,7 @@ import crc
 import unicode
 import server/scenarios { CommandResult, read_file, run_command, write_file }
 import ./puzzle { Puzzle }
-import ./reader { between, chart_on, hints_on, layout_in, marks_in, puzzle_on }
+import ./reader { between, chart_on, hints_on, layout_in, marks_in, message_on, puzzle_on }
 
 fn with_tool(scene: fn()) { scenarios.run(main, autostart: false, scene) }
 
@@ -289,6 +289,16 @@ test "a dedication adds its line and makes room for it, and changes nothing else
   })
 }
 
+// Expects these options to be refused, with nothing printed or saved, whatever is asked for.
+fn expect_no_sheet_or_hint(options: Str, problem: Str) {
+  with_tool(() => {
+    for outputs in ["", "--hint 1", "--hint 2", "-o p.svg -a a.svg --hint-sheet h.svg"] {
+      expect run_command("{options} {outputs}") == refusal(problem)
+      expect ["p.svg", "a.svg", "h.svg"].all(name => read_file(name) is none)
+    }
+  })
+}
+
 test "a dedication that can't be used is refused, before any sheet or hint" with scenarios {
   (typed, problem): (Text, Text) = each(
     (" \t ", "is blank"),
@@ -301,11 +311,7 @@ test "a dedication that can't be used is refused, before any sheet or hint" with
     ),
     ("a\u{3164}".repeat(30) + "a", "has 61 characters, and the limit is 60"),
   )
-  outputs = each("", "--hint 1", "--hint 2", "-o p.svg -a a.svg --hint-sheet h.svg")
-  with_tool(() => {
-    expect run_command("--seed 7 -d \"{typed}\" {outputs}") == refusal("the dedication {problem}")
-    expect ["p.svg", "a.svg", "h.svg"].all(name => read_file(name) is none)
-  })
+  expect_no_sheet_or_hint("--seed 7 -d \"{typed}\"", "the dedication {problem}")
 }
 
 const spells_message = "the dedication spells out the scarf's message, and would give it away"
@@ -319,11 +325,7 @@ test "a dedication can't give away the message" with scenarios {
     `-s 1 -m Gran -d "For Gran's 80th"`,
     "-s 1 -m Gran -d 'For Gr\u{3164}an™'",
   )
-  outputs = each("", "--hint 1", "-o p.svg -a a.svg --hint-sheet h.svg")
-  with_tool(() => {
-    expect run_command("{scarf} {outputs}") == refusal(spells_message)
-    expect ["p.svg", "a.svg", "h.svg"].all(name => read_file(name) is none)
-  })
+  expect_no_sheet_or_hint(scarf, spells_message)
 }
 
 test "a dedication can't give away the saying, and the giver is told what to do" with scenarios {
@@ -331,21 +333,13 @@ test "a dedication can't give away the saying, and the giver is told what to do"
     "-g expert -s 7 -d 'Ann, I made it long enough for two'",
     "-s 4 -d 'For Ann. You belong here'",
   )
-  outputs = each("", "--hint 1", "-o p.svg -a a.svg --hint-sheet h.svg")
-  with_tool(() => {
-    expect run_command("{scarf} {outputs}") == refusal(spells_saying)
-    expect ["p.svg", "a.svg", "h.svg"].all(name => read_file(name) is none)
-  })
+  expect_no_sheet_or_hint(scarf, spells_saying)
 }
 
 test "a spoiler's complaint says to try another seed just when that can help" with scenarios {
   grade = each(Grade.all)
   with_tool(() => {
-    said = List.filled_by(6, seed => {
-      answer = sheets_for("-g {grade} -s {seed}")[1]
-      between(between(answer, "id=\"message\"", "/text>"), ">", "<").replace("&#39;", "'")
-    })
-
+    said = List.filled_by(6, seed => message_on(sheets_for("-g {grade} -s {seed}")[1]))
     for saying in said {
       for seed, knitted in said {
         options = "-g {grade} -s {seed} -d \"{saying}\" --hint 1"
@@ -399,8 +393,7 @@ test "a seed gives the scarf that it always has" with scenarios {
   with_tool(() => {
     expect run_command("-g expert -s 7 -o p.svg -a a.svg") == CommandResult {}
     answer = read_file("a.svg") else panic("the answer was saved")
-    expect between(between(answer, "id=\"message\"", "/text>"), ">", "<")
-      == "I MADE IT LONG ENOUGH FOR TWO."
+    expect message_on(answer) == "I MADE IT LONG ENOUGH FOR TWO."
     expect between(answer, ">At ", ":") == "row 27, column 9"
   })
 }
