@@ -6,10 +6,9 @@ import ./answer_sheet
 import ./characters { code_of, name_of }
 import ./dedication { DedicationError, read_dedication }
 import ./design
-import ./embroidery { Border }
 import ./hint_sheet
 import ./hints
-import ./page { Edition }
+import ./page { Edition, edition_for }
 import ./puzzle_sheet
 import ./sampler { MessageError }
 import ./saving { OneFileForBoth, Sheet, save_sheets }
@@ -50,13 +49,6 @@ Options is cli.Cli {
 const random_seeds = 1_000_000
 
 type NoSuchHint { typed: Text, count: Size }
-
-fn edition_for(seed: Size, grade: Grade, yarn: Yarn?) -> Edition {
-  var rng = random.new(seed)
-  colors = Yarn.all.filter(each_yarn => each_yarn != :charcoal)
-  border = Border.all[rng.below(Border.all.size)]
-  Edition { seed, grade, border, yarn: yarn else colors[rng.below(colors.size)] }
-}
 
 fn explain(problem: MessageError) -> Text {
   match problem {

@@ -1,15 +1,58 @@
-// These tests run the real main on a simulated machine.
-import crc
+// These tests run the real main on a simulated machine. So do pinned.tests, which keeps each seed's
+// scarf from changing, and saving.tests, which has the mistakes in files' names.
 import unicode
-import server/scenarios { CommandResult, read_file, run_command, write_file }
-import ./puzzle { Puzzle }
+import server/scenarios { CommandResult, read_file, run_command }
 import ./reader { between, chart_on, hints_on, layout_in, marks_in, message_on, puzzle_on }
 
-fn with_tool(scene: fn()) { scenarios.run(main, autostart: false, scene) }
+pub fn with_tool(scene: fn()) { scenarios.run(main, autostart: false, scene) }
 
-fn refusal(problem: Str) -> CommandResult {
+pub fn refusal(problem: Str) -> CommandResult {
   CommandResult { exit_code: 2, stderr: "moths: {problem}\n" }
 }
+
+// The puzzle and its answer
+
+test "the puzzle is printed or saved, and the answer is only saved when it's asked for"
+    with scenarios {
+  with_tool(() => {
+    printed = run_command("-m hello -s 5")
+    expect printed.exit_code == 0 and printed.stdout.starts_with("<svg ")
+    expect not printed.stdout.contains("HELLO")
+    expect run_command("-m hello -s 5 -o p.svg -a a.svg") == CommandResult {}
+    expect read_file("p.svg") == printed.stdout
+    expect read_file("a.svg") is some(answer) and answer.contains(">HELLO</text>")
+    expect run_command("-m hello -s 5 -a a.svg") == printed
+  })
+}
+
+test "the number on a sheet brings back the same scarf, in any yarn" with scenarios {
+  with_tool(() => {
+    first = run_command("-g hard").stdout
+    number = between(first, "Scarf no. ", " ")
+    expect run_command("-g hard -s {number}").stdout == first
+    expect puzzle_on(run_command("-g hard -s {number} -y charcoal").stdout) == puzzle_on(first)
+  })
+}
+
+test "an answer that's printed later is the answer to that puzzle" with scenarios {
+  grade = each(Grade.all)
+  options = "-g {grade} {each("", "-m 'see you soon'")}"
+  with_tool(() => {
+    first = run_command(options).stdout
+    number = between(first, "Scarf no. ", " ")
+    expect run_command("{options} -s {number} -y moss -a a.svg").exit_code == 0
+    answer = read_file("a.svg") else panic("the answer was saved")
+    expect [first, answer].all(sheet => sheet.contains(">Scarf no. {number}  ·  {grade.title}  ·"))
+
+    puzzle = puzzle_on(first)
+    expect layout_in(chart_on(answer)) == puzzle.layout
+    for cell, charted in marks_in(chart_on(answer)) {
+      if puzzle.marks[cell] is :whole(_) { expect charted == puzzle.marks[cell] }
+    }
+  })
+}
+
+// Messages that are refused
 
 test "a message that can't be knitted is refused, with the reason" with scenarios {
   with_tool(() => {
@@ -69,66 +112,7 @@ test "a complaint about a message or a hint's number shows what's hidden in it" 
   })
 }
 
-test "the puzzle is printed or saved, and the answer is only saved when it's asked for"
-    with scenarios {
-  with_tool(() => {
-    printed = run_command("-m hello -s 5")
-    expect printed.exit_code == 0 and printed.stdout.starts_with("<svg ")
-    expect not printed.stdout.contains("HELLO")
-    expect run_command("-m hello -s 5 -o p.svg -a a.svg") == CommandResult {}
-    expect read_file("p.svg") == printed.stdout
-    expect read_file("a.svg") is some(answer) and answer.contains(">HELLO</text>")
-    expect run_command("-m hello -s 5 -a a.svg") == printed
-  })
-}
-
-test "the answer is never saved over the puzzle" with scenarios {
-  with_tool(() => {
-    refused = refusal("the puzzle and the answer need different files")
-    expect run_command("-m hello -s 5 -o new.svg -a ./new.svg") == refused
-    expect read_file("new.svg") is some(saved) and not saved.contains("HELLO")
-
-    write_file("old.svg", "kept")
-    expect run_command("-m hello -s 5 -o old.svg -a old.svg") == refused
-    expect read_file("old.svg") == "kept"
-  })
-}
-
-test "a sheet that can't be saved is reported" with scenarios {
-  with_tool(() => {
-    expect run_command("-m hello -s 5 -o p.svg -a nowhere/a.svg") == CommandResult {
-      exit_code: 3,
-      stderr: "moths: \"nowhere/a.svg\": no such file or folder\n",
-    }
-  })
-}
-
-test "the number on a sheet brings back the same scarf, in any yarn" with scenarios {
-  with_tool(() => {
-    first = run_command("-g hard").stdout
-    number = between(first, "Scarf no. ", " ")
-    expect run_command("-g hard -s {number}").stdout == first
-    expect puzzle_on(run_command("-g hard -s {number} -y charcoal").stdout) == puzzle_on(first)
-  })
-}
-
-test "an answer that's printed later is the answer to that puzzle" with scenarios {
-  grade = each(Grade.all)
-  options = "-g {grade} {each("", "-m 'see you soon'")}"
-  with_tool(() => {
-    first = run_command(options).stdout
-    number = between(first, "Scarf no. ", " ")
-    expect run_command("{options} -s {number} -y moss -a a.svg").exit_code == 0
-    answer = read_file("a.svg") else panic("the answer was saved")
-    expect [first, answer].all(sheet => sheet.contains(">Scarf no. {number}  ·  {grade.title}  ·"))
-
-    puzzle = puzzle_on(first)
-    expect layout_in(chart_on(answer)) == puzzle.layout
-    for cell, charted in marks_in(chart_on(answer)) {
-      if puzzle.marks[cell] is :whole(_) { expect charted == puzzle.marks[cell] }
-    }
-  })
-}
+// Hints
 
 test "--hint prints one line in place of the puzzle" with scenarios {
   expert = "--grade expert --seed 7"
@@ -168,26 +152,6 @@ test "--hint prints one line in place of the puzzle" with scenarios {
   })
 }
 
-test "a hint that isn't there is refused, with how many there are" with scenarios {
-  number = each("26", "0", "-1", "-9223372036854775808", "9".repeat(30), "two")
-  with_tool(() => {
-    expect run_command("--grade expert --seed 7 --hint {number}")
-      == refusal("there's no hint {number}: this scarf has 25, numbered from 1")
-  })
-}
-
-test "--hint needs a seed, and saves no sheet" with scenarios {
-  with_tool(() => {
-    expect run_command("--grade hard --hint 1")
-      == refusal("--hint needs the scarf's number, as --seed (see --help)")
-    for option in ["--out", "--answer", "--hint-sheet"] {
-      expect run_command("--seed 7 --hint 1 {option} sheet.svg")
-        == refusal("--hint can't go with an option that saves a sheet (see --help)")
-      expect read_file("sheet.svg") is none
-    }
-  })
-}
-
 test "the hint sheet has the hints that --hint prints, and changes neither other sheet"
     with scenarios {
   options = "-m 'see you soon' -s 5 -g {each(Grade.all)}"
@@ -213,47 +177,27 @@ test "the hint sheet has the hints that --hint prints, and changes neither other
   })
 }
 
-test "the hint sheet is never saved over another sheet" with scenarios {
+test "a hint that isn't there is refused, with how many there are" with scenarios {
+  number = each("26", "0", "-1", "-9223372036854775808", "9".repeat(30), "two")
   with_tool(() => {
-    expect run_command("--seed 7 --out p.svg --answer a.svg --hint-sheet ./a.svg")
-      == refusal("the answer and the hint sheet need different files")
-    expect read_file("a.svg") is some(answer) and answer.contains("the answer</title>")
-
-    expect run_command("--seed 7 --out new.svg --hint-sheet ./new.svg")
-      == refusal("the puzzle and the hint sheet need different files")
-    expect read_file("new.svg") == read_file("p.svg")
+    expect run_command("--grade expert --seed 7 --hint {number}")
+      == refusal("there's no hint {number}: this scarf has 25, numbered from 1")
   })
 }
 
-test "a new hint sheet is saved after the other new files, and reported if it can't be"
-    with scenarios {
+test "--hint needs a seed, and saves no sheet" with scenarios {
   with_tool(() => {
-    expect run_command("-s 5 -o p.svg -a nowhere/a.svg --hint-sheet h.svg").exit_code == 3
-    expect read_file("h.svg") is none
-    expect run_command("-s 5 -o q.svg -a a.svg --hint-sheet nowhere/h.svg") == CommandResult {
-      exit_code: 3,
-      stderr: "moths: \"nowhere/h.svg\": no such file or folder\n",
+    expect run_command("--grade hard --hint 1")
+      == refusal("--hint needs the scarf's number, as --seed (see --help)")
+    for option in ["--out", "--answer", "--hint-sheet"] {
+      expect run_command("--seed 7 --hint 1 {option} sheet.svg")
+        == refusal("--hint can't go with an option that saves a sheet (see --help)")
+      expect read_file("sheet.svg") is none
     }
-
-    expect read_file("q.svg") is not none and read_file("a.svg") is not none
   })
 }
 
-test "a mistake in another sheet's name neither replaces the puzzle nor prints it" with scenarios {
-  (mistake, complaint): (Text, CommandResult) = each(
-    ("-a x.svg --hint-sheet x.svg", refusal("the answer and the hint sheet need different files")),
-    (
-      "-a missing/a.svg",
-      CommandResult { exit_code: 3, stderr: "moths: \"missing/a.svg\": no such file or folder\n" },
-    ),
-  )
-  out = each("-o p.svg", "")
-  with_tool(() => {
-    write_file("p.svg", "kept")
-    expect run_command("-s 7 {out} {mistake}") == complaint
-    expect read_file("p.svg") == "kept"
-  })
-}
+// Dedications that are printed
 
 // Returns the puzzle, the answer and the hint sheet that these options save.
 fn sheets_for(options: Str) -> List<Text> {
@@ -289,13 +233,47 @@ test "a dedication adds its line and makes room for it, and changes nothing else
   })
 }
 
+test "--hint accepts a dedication, and prints just its line" with scenarios {
+  with_tool(() => {
+    expect run_command(
+      "--message 'Wrap up warm' --grade medium --seed 3 --dedication 'For Zoë, on her 80th' --hint 2"
+    )
+      == CommandResult {
+        stdout: "2 of 13: Carrying leaves gaps at 2.2, 2.3, 3.4, 3.5, 7.5, 10.1.\n",
+      }
+
+    longest = "  For Zoë and Renée,\n\tfrom Björn,   at Chloé's café, 6 Jan. 2027! "
+    expect run_command("--seed 7 --dedication \"{longest}\" --hint 3") == CommandResult {
+      stdout: "3 of 3: Purls in each letter: 1 2 2 3 3 0 3 4 3 2 0 3 3 1 1 3 0 1 4 3 4 0.\n",
+    }
+
+    expect run_command("-s 1 -m Gran -d 'For Grandad' --hint 2")
+      == CommandResult { stdout: "2 of 3: Carrying leaves no gaps.\n" }
+
+    expect run_command("-s 1 -m '?!' -d 'Well?!' --hint 3")
+      == CommandResult { stdout: "3 of 3: Purls in each letter: 5 4 0 0 0.\n" }
+
+    expect run_command("--help").stdout.contains("-d, --dedication TEXT")
+  })
+}
+
+test "a dedication of 60 can have a mark of direction too, which is printed" with scenarios {
+  line = "For Zoe and Renee, from Bjorn, at Chloe's cafe, 6 Jan. 2027!\u{200e}"
+  with_tool(() => {
+    expect run_command("-s 7 -d \"{line}\" --hint 2")
+      == CommandResult { stdout: "2 of 3: Carrying leaves no gaps.\n" }
+    expect sheets_for("-s 7 -d \"{line}\"").all(sheet => sheet.contains("2027!\u{200e}</text>"))
+  })
+}
+
+// Dedications that are refused
+
 // Expects these options to be refused, with nothing printed or saved, whatever is asked for.
 fn expect_no_sheet_or_hint(options: Str, problem: Str) {
+  outputs = each("", "--hint 1", "--hint 2", "-o p.svg -a a.svg --hint-sheet h.svg")
   with_tool(() => {
-    for outputs in ["", "--hint 1", "--hint 2", "-o p.svg -a a.svg --hint-sheet h.svg"] {
-      expect run_command("{options} {outputs}") == refusal(problem)
-      expect ["p.svg", "a.svg", "h.svg"].all(name => read_file(name) is none)
-    }
+    expect run_command("{options} {outputs}") == refusal(problem)
+    expect ["p.svg", "a.svg", "h.svg"].all(name => read_file(name) is none)
   })
 }
 
@@ -352,109 +330,4 @@ test "a spoiler's complaint says to try another seed just when that can help" wi
       }
     }
   })
-}
-
-test "--hint accepts a dedication, and prints just its line" with scenarios {
-  with_tool(() => {
-    expect run_command(
-      "--message 'Wrap up warm' --grade medium --seed 3 --dedication 'For Zoë, on her 80th' --hint 2"
-    )
-      == CommandResult {
-        stdout: "2 of 13: Carrying leaves gaps at 2.2, 2.3, 3.4, 3.5, 7.5, 10.1.\n",
-      }
-
-    longest = "  For Zoë and Renée,\n\tfrom Björn,   at Chloé's café, 6 Jan. 2027! "
-    expect run_command("--seed 7 --dedication \"{longest}\" --hint 3") == CommandResult {
-      stdout: "3 of 3: Purls in each letter: 1 2 2 3 3 0 3 4 3 2 0 3 3 1 1 3 0 1 4 3 4 0.\n",
-    }
-
-    expect run_command("-s 1 -m Gran -d 'For Grandad' --hint 2")
-      == CommandResult { stdout: "2 of 3: Carrying leaves no gaps.\n" }
-
-    expect run_command("-s 1 -m '?!' -d 'Well?!' --hint 3")
-      == CommandResult { stdout: "3 of 3: Purls in each letter: 5 4 0 0 0.\n" }
-
-    expect run_command("--help").stdout.contains("-d, --dedication TEXT")
-  })
-}
-
-test "a dedication of 60 can have a mark of direction too, which is printed" with scenarios {
-  line = "For Zoe and Renee, from Bjorn, at Chloe's cafe, 6 Jan. 2027!\u{200e}"
-  with_tool(() => {
-    expect run_command("-s 7 -d \"{line}\" --hint 2")
-      == CommandResult { stdout: "2 of 3: Carrying leaves no gaps.\n" }
-    expect sheets_for("-s 7 -d \"{line}\"").all(sheet => sheet.contains("2027!\u{200e}</text>"))
-  })
-}
-
-// If a test below fails, people can no longer print the answers to scarves that they already have.
-// So mend the code, and leave the numbers alone. They don't depend on how a sheet is drawn.
-test "a seed gives the scarf that it always has" with scenarios {
-  with_tool(() => {
-    expect run_command("-g expert -s 7 -o p.svg -a a.svg") == CommandResult {}
-    answer = read_file("a.svg") else panic("the answer was saved")
-    expect message_on(answer) == "I MADE IT LONG ENOUGH FOR TWO."
-    expect between(answer, ">At ", ":") == "row 27, column 9"
-  })
-}
-
-fn describe(puzzle: Puzzle) -> Text {
-  marks = puzzle.marks.map(mark => match mark {
-    :whole(:knit) => "k"
-    :whole(:purl) => "p"
-    :eaten => "."
-    :daisy(purls) => "{purls}"
-  })
-
-  cables = puzzle.layout.cables.map(cable => "{cable.first_cell}+{cable.group_size}")
-  "{puzzle.layout.width} {puzzle.shortest}-{puzzle.longest} {cables.join(",")} {marks.join("")}\n"
-}
-
-// Returns a checksum of the puzzles that these command lines print.
-fn checksum(commands: [Text]) -> Text {
-  puzzles = commands.map(command => describe(puzzle_on(run_command(command).stdout)))
-  crc.crc32(0, puzzles.join("")).hex(8)
-}
-
-table Pinned | grade: Grade | with_sayings: Str | with_messages: Str {
-  easy       | :easy        | "005a46c9"        | "9ac3ff23"
-  medium     | :medium      | "391915e9"        | "8691925e"
-  hard       | :hard        | "ca854d0d"        | "8f7d2591"
-  expert     | :expert      | "c96b3a8a"        | "9960c5ac"
-}
-
-test "at every grade, seeds give the stitches, holes and daisies that they always have"
-    with scenarios {
-  pinned = each(Pinned.all)
-  seeds = List.filled_by(8, seed => seed) + [999_999, 72_057_594_037_927_936]
-  with_tool(() => {
-    expect checksum(seeds.map(seed => "-g {pinned.grade} -s {seed}")) == pinned.with_sayings
-  })
-}
-
-test "a message of any length gets the scarf that it always has" with scenarios {
-  set_time_limit(120s)
-  pinned = each(Pinned.all)
-  longest = "Quick,brown.fox!jumps?over.a.lazy.dog,so.glad"
-  commands = List.filled_by(45, at => "-g {pinned.grade} -s {at} -m {longest[..at + 1]}")
-  with_tool(() => {
-    expect checksum(commands + ["-g {pinned.grade} -s 1 -m 'ho ho ho'"]) == pinned.with_messages
-  })
-}
-
-test "seeds give the borders and yarns that they always have" {
-  editions = List.filled_by(8, seed => edition_for(seed, :easy, none))
-  expect editions.map(edition => "{edition.border} {edition.yarn}") == [
-    "herringbone teal",
-    "herringbone heather",
-    "hearts teal",
-    "herringbone heather",
-    "vine cinnamon",
-    "vine heather",
-    "stars cinnamon",
-    "herringbone indigo",
-  ]
-  for edition in editions {
-    expect edition_for(edition.seed, :easy, :charcoal) == Edition { ..edition, yarn: :charcoal }
-  }
 }

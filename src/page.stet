@@ -1,5 +1,6 @@
 // An A4 page, measured in tenths of a millimeter, with its border and heading.
 import markup
+import random
 import ./embroidery { Border }
 import ./scarf { Grade }
 import ./thread { Yarn }
@@ -24,6 +25,14 @@ const font_style: Html = `<style>text { font-size-adjust: 0.46 }</style>`
 
 // What a scarf's sheets have in common, so that they can be told to belong together.
 pub data Edition { seed: Size, grade: Grade, yarn: Yarn, border: Border, dedication: Text? = none }
+
+// The seed picks the border, and the yarn unless one is given.
+pub fn edition_for(seed: Size, grade: Grade, yarn: Yarn?) -> Edition {
+  var rng = random.new(seed)
+  colors = Yarn.all.filter(each_yarn => each_yarn != :charcoal)
+  border = Border.all[rng.below(Border.all.size)]
+  Edition { seed, grade, border, yarn: yarn else colors[rng.below(colors.size)] }
+}
 
 pub fn sheet(edition: Edition, remark: Str, parts: [Html]) -> Text {
   yarn = edition.yarn
