@@ -1,11 +1,10 @@
-import random
-import ./design { design }
 import ./knitting { Cable }
 import ./puzzle { Mark }
 import ./reader {
   Side, between, chart_on, grid_in, labels_in, layout_in, marks_in, numbers_in, paragraphs_under,
 }
 import ./sampler { Message }
+import ./samples { Sample }
 import ./scarf { Grade }
 import ./stitch { Stitch }
 import ./tally { Term }
@@ -55,18 +54,13 @@ fn knit_by_hand(cast_on: Int, rows: [Str]) -> Knitted {
   Knitted { yarn, face, cables }
 }
 
-fn sheet_of(scarf: Scarf) -> Text {
-  draw(scarf, Edition { seed: 1, grade: scarf.grade, yarn: :moss, border: :vine })
-}
-
 test "knitting the written rows gives the chart, the puzzle's stitches and the message" (
   message: Message,
   grade: Grade,
   seed: u32,
 ) {
-  var rng = random.new(seed)
-  scarf = design(message, grade, edit rng)
-  sheet = sheet_of(scarf)
+  sample = Sample(message, grade, seed)
+  sheet = sample.answer_sheet()
   rows = sheet.split_text("<text class=\"row\"").list()[1..].map(tag => between(tag, ">", "<"))
   [cast_on, 1, last_row] = numbers_in(paragraphs_under(sheet, "To knit it")[0])
     else panic("the notes say what to cast on, and which rows to work")
@@ -75,12 +69,12 @@ test "knitting the written rows gives the chart, the puzzle's stitches and the m
 
   layout = Layout { width: cast_on, rows: last_row, cables: knitted.cables }
   expect layout_in(chart_on(sheet)) == layout
-  expect scarf.puzzle.layout == layout
+  expect sample.scarf.puzzle.layout == layout
 
   charted = marks_in(chart_on(sheet))
   expect charted == knitted.face.map(stitch => Mark.whole(stitch))
-  expect charted.size == scarf.puzzle.marks.size
-  for cell, mark in scarf.puzzle.marks {
+  expect charted.size == sample.scarf.puzzle.marks.size
+  for cell, mark in sample.scarf.puzzle.marks {
     if mark is :whole(_) { expect charted[cell] == mark }
   }
 
@@ -95,9 +89,8 @@ test "the chart numbers each column, and each row where it starts, and shades wh
   grade: Grade,
   seed: u32,
 ) {
-  var rng = random.new(seed)
-  scarf = design(message, grade, edit rng)
-  drawn = chart_on(sheet_of(scarf))
+  sample = Sample(message, grade, seed)
+  drawn = chart_on(sample.answer_sheet())
   grid = grid_in(drawn)
   expect reader.column_labels_in(drawn)
     == List.filled_by(grid.lefts.size, column => List.filled(2, "{column + 1}"))
@@ -111,7 +104,7 @@ test "the chart numbers each column, and each row where it starts, and shades wh
 
   shaded = between(drawn, "<path d=\"", "\"")
   var mended = ""
-  for cell, mark in scarf.puzzle.marks {
+  for cell, mark in sample.scarf.puzzle.marks {
     if mark is :whole(_) { continue }
     width = grid.lefts.size
     mended += "M{grid.lefts[cell % width]} {grid.tops[cell / width]}h100v100h-100z"
@@ -125,8 +118,7 @@ test "the message is at the top, and each row's letters and words are level with
   grade: Grade,
   seed: u32,
 ) {
-  var rng = random.new(seed)
-  sheet = sheet_of(design(message, grade, edit rng))
+  sheet = Sample(message, grade, seed).answer_sheet()
   spelled = message.map(letter => "·ABCDEFGHIJKLMNOPQRSTUVWXYZ.,'!?".char_list()[letter])
   expect reader.message_on(sheet)
     == spelled.map(letter => "{letter}").join("").replace("·", " ").trim()
@@ -154,8 +146,7 @@ test "the message is at the top, and each row's letters and words are level with
 // knit_by_hand is written from these words, so the two have to change together.
 test "the notes say how to read the chart, and how to work a cable if there is one" {
   (grade, group) = each((Grade.easy, 0), (Grade.medium, 0), (Grade.hard, 2), (Grade.expert, 3))
-  var rng = random.new(7)
-  sheet = sheet_of(design(sampler.read_message("you are a marvel"), grade, edit rng))
+  sheet = Sample.of_text("you are a marvel", grade).answer_sheet()
   start = "Cast on 15 stitches. Work rows 1 to 24 from the bottom up, turning after each. Bind off, and add tassels if you like."
   key = "The chart shows the right side. Read odd rows from the right: an empty square is a knit (k), and a dot is a purl (p). Read even rows from the left, on the wrong side: purl the empty squares, and knit the dots."
   cable = "Brackets mark a cable. Work its first {group} stitches, slip them onto a cable needle and hold it in front. Work the next {group}, and then slip the held ones back onto the right needle. The chart shows them once crossed, so the left loop is worked first."
@@ -171,8 +162,7 @@ test "a step names its daisies by row and column, and its stitches by letter" {
 }
 
 test "the reasoning stays inside the border" (message: Message, seed: u32) {
-  var rng = random.new(seed)
-  sheet = sheet_of(design(message, :expert, edit rng))
+  sheet = Sample(message, :expert, seed).answer_sheet()
   last_line = sheet.split_text("<text ").last() else panic("the sheet has text")
   expect last_line.contains("purl.<") or last_line.contains("knit.<")
   expect between(last_line, " y=\"", "\"").to_int() is some(y) and y <= page.bottom

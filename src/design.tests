@@ -1,8 +1,8 @@
 import ./sampler { read_message }
+import ./samples { Sample }
 
 test "every message gets a scarf, with plenty to mend" (message: Message, grade: Grade, seed: u32) {
-  var rng = random.new(seed)
-  marks = design(message, grade, edit rng).puzzle.marks
+  marks = Sample(message, grade, seed).scarf.puzzle.marks
   expect marks.size / 4 <= marks.count(mark => mark is :eaten) <= marks.size * 3 / 5
 }
 
@@ -11,8 +11,7 @@ test "the solver needs each daisy to finish within the grade" (
   grade: Grade,
   seed: u32,
 ) {
-  var rng = random.new(seed)
-  puzzle = design(message, grade, edit rng).puzzle
+  puzzle = Sample(message, grade, seed).scarf.puzzle
   expect puzzle.marks.any(mark => mark is :daisy(_)) == (grade != :easy)
   for cell, mark in puzzle.marks {
     if mark is not :daisy(_) { continue }
@@ -32,8 +31,7 @@ test "the shortest, longest and most repetitive messages work at every grade" {
     "a a a a a a a a a a a a a a a a a a a a a a a",
     "?".repeat(45),
   )
-  var rng = random.new(each(0..3))
-  expect design(read_message(typed), each(Grade.all), edit rng) succeeds
+  expect Sample.of_text(typed, each(Grade.all), each(0..3)) succeeds
 }
 
 test "harder scarves hide the length, and have a stitch that only survives in a cable" (
@@ -41,8 +39,7 @@ test "harder scarves hide the length, and have a stitch that only survives in a 
   grade: Grade,
   seed: u32,
 ) {
-  var rng = random.new(seed)
-  puzzle = design(message, grade, edit rng).puzzle
+  puzzle = Sample(message, grade, seed).scarf.puzzle
   var in_cables = Set<Size>(), elsewhere = Set<Size>()
   for cell, mark in puzzle.marks {
     if mark is not :whole(_) { continue }

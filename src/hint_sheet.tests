@@ -1,18 +1,7 @@
-import random
-import ./design { design }
-import ./hints { lines_for }
 import ./reader { hints_on, labels_in, paragraphs_under }
-import ./sampler { Message, read_message }
-import ./scarf { Grade, Scarf }
-
-fn scarf_for(message: Message, grade: Grade, seed: u32) -> Scarf {
-  var rng = random.new(seed)
-  design(message, grade, edit rng)
-}
-
-fn sheet_with(hints: [Text], scarf: Scarf) -> Text {
-  draw(hints, scarf.puzzle, Edition { seed: 7, grade: scarf.grade, yarn: :moss, border: :vine })
-}
+import ./sampler { Message }
+import ./samples { Sample }
+import ./scarf { Grade }
 
 // Slides paper down the sheet, and expects each line to uncover the next hint and nothing else.
 fn uncover(sheet: Str, hints: [Text]) {
@@ -34,21 +23,21 @@ test "each hint can be uncovered alone, and the last is inside the border" (
   grade: Grade,
   seed: u32,
 ) {
-  scarf = scarf_for(message, grade, seed)
-  uncover(sheet_with(lines_for(scarf), scarf), lines_for(scarf))
+  sample = Sample(message, grade, seed)
+  uncover(sample.hint_sheet(), sample.hints())
 }
 
 test "there's room for as many hints as a scarf can have" {
   // Four wrong lengths, twelve steps for twelve lost stitches, and three more, which may be long.
   var hints: List<Text> = List.filled(28, "10 of 31: 14.5 is a purl.")
   hints.grow_by(3, "row 10; ".repeat(24) + "end")
-  uncover(sheet_with(hints, scarf_for(read_message("hello"), :expert, 1)), hints)
+  sample = Sample.of_text("hello", :expert, 1)
+  uncover(draw(hints, sample.scarf.puzzle, sample.edition), hints)
 }
 
 test "the sheet has the scarf's number and grade, and says what places and 4.2 mean" {
   grade = each(Grade.all)
-  scarf = scarf_for(read_message("you are a marvel"), grade, 7)
-  sheet = sheet_with(lines_for(scarf), scarf)
+  sheet = Sample.of_text("you are a marvel", grade, 7).hint_sheet()
   expect labels_in(sheet)[0].words == "Scarf no. 7  ·  {grade.title}  ·  the hints"
   [places, stitches] = paragraphs_under(sheet, "How to use them") else panic("there are two notes")
   expect places.ends_with("with any cables still crossed. Columns count from the left.")
@@ -66,8 +55,7 @@ test "the sheet has a worked picture of each thing that the scarf has, with a ca
         + lessons.pairs(:moss),
     ),
   )
-  scarf = scarf_for(read_message("you are a marvel"), grade, 7)
-  sheet = sheet_with(lines_for(scarf), scarf)
+  sheet = Sample.of_text("you are a marvel", grade, 7).hint_sheet()
   above = sheet.cut_text("<g class=\"hint\"").0
   words = labels_in(above).map(label => label.words).join(" ")
   expect sheet.count("class=\"lesson\"") == shown.size
@@ -82,6 +70,7 @@ test "apart from the hints, the sheet is the same for every message" (
   seed: u32,
 ) {
   hints: List<Text> = ["1 of 1: Carrying leaves no gaps."]
-  expect sheet_with(hints, scarf_for(message, grade, seed))
-    == sheet_with(hints, scarf_for(read_message("hello"), grade, 1))
+  hello = Sample.of_text("hello", grade, 1)
+  expect draw(hints, Sample(message, grade, seed).scarf.puzzle, hello.edition)
+    == draw(hints, hello.scarf.puzzle, hello.edition)
 }

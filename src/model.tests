@@ -1,15 +1,10 @@
 // Checks finished scarves against a slow model of the puzzle. The model is written from the
 // instructions on the sheet, and calls nothing from the knitting or the solver.
-import random
-import ./answer_sheet
-import ./design { design }
-import ./hints
 import ./knitting { Layout }
-import ./page { Edition }
 import ./puzzle { Puzzle }
-import ./puzzle_sheet
 import ./reader { message_on, numbers_in, paragraphs_under, puzzle_on }
 import ./sampler { Message }
+import ./samples { Sample }
 import ./scarf { Grade }
 
 // A stitch on the face: its place along the yarn, and whether we see its back.
@@ -116,8 +111,8 @@ test "trying every stitch finds one mending, which spells the message" (
   grade: Grade,
   seed: u32,
 ) {
-  var rng = random.new(seed), mendings = List<List<Bool?>>()
-  puzzle = design(message, grade, edit rng).puzzle
+  puzzle = Sample(message, grade, seed).scarf.puzzle
+  var mendings = List<List<Bool?>>()
   for letters in puzzle.shortest..=puzzle.longest {
     if gather(puzzle, letters) is some(purls) { mendings += fillings(purls, daisies_of(puzzle)) }
   }
@@ -136,8 +131,7 @@ test "a scarf can't be mended by the deductions of a lower grade" (
   grade: Grade,
   seed: u32,
 ) {
-  var rng = random.new(seed)
-  puzzle = design(message, grade, edit rng).puzzle
+  puzzle = Sample(message, grade, seed).scarf.puzzle
   carried = gather(puzzle, message.size) else panic("the true length fits")
   counted = after_single_daisies(carried, daisies_of(puzzle))
   needed: Grade = if counted.has(none) {
@@ -190,12 +184,9 @@ fn take_step(edit purls: List<Bool?>, daisies: [Daisy], places: Str, findings: S
   }
 }
 
-fn follow_the_answer(message: Message, grade: Grade, seed: u32) {
-  var rng = random.new(seed)
-  scarf = design(message, grade, edit rng)
-  edition = Edition { seed, grade, yarn: :moss, border: :vine }
-  puzzle = puzzle_on(puzzle_sheet.draw(scarf.puzzle, edition))
-  answer = answer_sheet.draw(scarf, edition)
+fn follow_the_answer(sample: Sample) {
+  puzzle = puzzle_on(sample.puzzle_sheet())
+  answer = sample.answer_sheet()
   paragraphs = paragraphs_under(answer, "How it was mended")
 
   // The surviving stitches settle the length, with no help from a daisy.
@@ -227,12 +218,13 @@ test "on the printed sheets, each step follows from those before, and they finis
   grade: Grade,
   seed: u32,
 ) {
-  follow_the_answer(message, grade, seed)
+  follow_the_answer(Sample(message, grade, seed))
 }
 
 test "a stitch that lies beside both of a step's daisies is given once" {
-  follow_the_answer([2, 0, 0, 0, 0, 0], :expert, 3)
-  follow_the_hints([2, 0, 0, 0, 0, 0], :expert, 3)
+  sample = Sample([2, 0, 0, 0, 0, 0], :expert, 3)
+  follow_the_answer(sample)
+  follow_the_hints(sample)
 }
 
 // Returns the cell that holds the stitch at this place along the yarn.
@@ -267,11 +259,8 @@ fn first_disagreement(puzzle: Puzzle, letters: Int) -> Text {
 }
 
 // Works out from the puzzle sheet what each hint has to say, and mends the scarf by them.
-fn follow_the_hints(message: Message, grade: Grade, seed: u32) {
-  var rng = random.new(seed)
-  scarf = design(message, grade, edit rng)
-  edition = Edition { seed, grade, yarn: :moss, border: :vine }
-  puzzle = puzzle_on(puzzle_sheet.draw(scarf.puzzle, edition))
+fn follow_the_hints(sample: Sample) {
+  puzzle = puzzle_on(sample.puzzle_sheet())
   var expected = List<Text>(), lengths_left = List<Int>()
   for length in puzzle.shortest..=puzzle.longest {
     if gather(puzzle, length) is none {
@@ -299,7 +288,7 @@ fn follow_the_hints(message: Message, grade: Grade, seed: u32) {
   left = if gaps.is_empty() { "no gaps" } else { "gaps at {gaps.join(", ")}" }
   expected.push("Carrying leaves {left}.")
 
-  for step in paragraphs_under(answer_sheet.draw(scarf, edition), "How it was mended")[1..] {
+  for step in paragraphs_under(sample.answer_sheet(), "How it was mended")[1..] {
     (places, some(findings)) = step.trim_prefix("At ").cut_text(": ") else panic("it has two parts")
     take_step(edit purls, daisies_of(puzzle), places, findings)
     start = if places.contains(" and ") { "Compare the daisies" } else { "Look at the daisy" }
@@ -307,11 +296,11 @@ fn follow_the_hints(message: Message, grade: Grade, seed: u32) {
     expected.push(findings)
   }
 
-  expect spell(purls) == sampler.text_of(message)
+  expect spell(purls) == sampler.text_of(sample.message)
   counts = purls.chunks(5).map(letter => "{letter.count(is_purl => is_purl == true)}")
   expected.push("Purls in each letter: {counts.join(" ")}.")
 
-  expect hints.lines_for(scarf)
+  expect sample.hints()
     == List.filled_by(expected.size, at => "{at + 1} of {expected.size}: {expected[at]}")
 }
 
@@ -320,12 +309,12 @@ test "each hint follows from the puzzle sheet and those before, and they finish 
   grade: Grade,
   seed: u32,
 ) {
-  follow_the_hints(message, grade, seed)
+  follow_the_hints(Sample(message, grade, seed))
 }
 
 test "hints are right for the shortest, longest and most repetitive messages" {
   typed = each("a", "ho ho ho", "a a a a", "hi hi", "?".repeat(45))
-  follow_the_hints(sampler.read_message(typed), each(Grade.all), 3)
+  follow_the_hints(Sample.of_text(typed, each(Grade.all), 3))
 }
 
 test "a finished scarf is in one piece, and no daisy is on an edge, in a cable or by another" (
@@ -333,8 +322,7 @@ test "a finished scarf is in one piece, and no daisy is on an edge, in a cable o
   grade: Grade,
   seed: u32,
 ) {
-  var rng = random.new(seed)
-  puzzle = design(message, grade, edit rng).puzzle
+  puzzle = Sample(message, grade, seed).scarf.puzzle
   width = puzzle.layout.width
   var left = Set<(Int, Int)>(), daisies = List<(Int, Int)>()
   for cell, mark in puzzle.marks {

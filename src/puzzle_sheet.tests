@@ -1,8 +1,8 @@
-import ./design { design }
 import ./helpers { pattern }
 import ./puzzle { Mark }
 import ./reader { between, grid_in, labels_in, marks_in, paragraphs_under, puzzle_on, scarf_on }
 import ./sampler { Message }
+import ./samples { Sample }
 import ./scarf { Grade }
 
 test "the sheet shows each stitch, hole, daisy, cable and length, and nothing that was eaten" (
@@ -10,11 +10,10 @@ test "the sheet shows each stitch, hole, daisy, cable and length, and nothing th
   grade: Grade,
   seed: u32,
 ) {
-  var rng = random.new(seed)
-  puzzle = design(message, grade, edit rng).puzzle
-  sheet = draw(puzzle, Edition { seed, grade, yarn: :moss, border: :vine })
-  expect puzzle_on(sheet) == puzzle
-  expect sheet.count("class=\"box\"") == puzzle.longest
+  sample = Sample(message, grade, seed)
+  sheet = sample.puzzle_sheet()
+  expect puzzle_on(sheet) == sample.scarf.puzzle
+  expect sheet.count("class=\"box\"") == sample.scarf.puzzle.longest
 }
 
 test "every row has its number and an arrow where it starts, which is hollow on even rows" (
@@ -22,12 +21,11 @@ test "every row has its number and an arrow where it starts, which is hollow on 
   grade: Grade,
   seed: u32,
 ) {
-  var rng = random.new(seed)
-  puzzle = design(message, grade, edit rng).puzzle
-  picture = scarf_on(draw(puzzle, Edition { seed, grade, yarn: :moss, border: :vine }))
+  sample = Sample(message, grade, seed)
+  picture = scarf_on(sample.puzzle_sheet())
   grid = grid_in(picture)
   arrows = picture.lines().filter(line => line.contains("v38z"))
-  expect arrows.size == puzzle.layout.rows
+  expect arrows.size == sample.scarf.puzzle.layout.rows
   for row, line in arrows {
     starts_right = (row + 1) % 2 == 1
     side: reader.Side = if starts_right { :right } else { :left }
@@ -41,21 +39,19 @@ test "every row has its number and an arrow where it starts, which is hollow on 
   }
 }
 
-fn sheet_for(typed: Str, grade: Grade) -> (Puzzle, Text) {
-  var rng = random.new(7)
-  puzzle = design(sampler.read_message(typed), grade, edit rng).puzzle
-  (puzzle, draw(puzzle, Edition { seed: 7, grade, yarn: :moss, border: :vine }))
-}
-
 test "every column is numbered from the left, at both ends of the scarf" {
-  (puzzle, sheet) = sheet_for("w".repeat(each(2, 16, 24, 45)), each(Grade.all))
+  sample = Sample.of_text("w".repeat(each(2, 16, 24, 45)), each(Grade.all))
+  puzzle = sample.scarf.puzzle
+  sheet = sample.puzzle_sheet()
   expect reader.column_labels_in(scarf_on(sheet))
     == List.filled_by(puzzle.layout.width, column => List.filled(2, "{column + 1}"))
 }
 
 test "the sheet explains what's on the scarf, and doesn't give away a hidden length" {
   grade = each(Grade.all)
-  (puzzle, sheet) = sheet_for("you are a marvel", grade)
+  sample = Sample.of_text("you are a marvel", grade)
+  puzzle = sample.scarf.puzzle
+  sheet = sample.puzzle_sheet()
   is_harder = grade is :hard | :expert
   expect sheet.contains("The repeat is 17 letters") == not is_harder
   expect sheet.contains("The repeat is {puzzle.shortest} to {puzzle.longest} ") == is_harder
@@ -68,7 +64,9 @@ test "the sheet explains what's on the scarf, and doesn't give away a hidden len
 // The tests' model of the puzzle is written from these words, so the two have to change together.
 test "the sheet names its grade, and gives the rules that the scarf was made by" {
   grade = each(Grade.all)
-  (puzzle, sheet) = sheet_for("you are a marvel", grade)
+  sample = Sample.of_text("you are a marvel", grade, 7)
+  puzzle = sample.scarf.puzzle
+  sheet = sample.puzzle_sheet()
   start = "Start at row 1 and follow the arrows. The yarn spells one message over and over, five stitches to a letter, in the sampler’s order."
   turn = "The knitting turns at every row. After a hollow arrow, read each knit as a purl and each purl as a knit."
   carry = "The repeat is 17 letters long, counting spaces. Carry each surviving stitch to the same place in the other repeats."
@@ -93,7 +91,8 @@ test "the sheet names its grade, and gives the rules that the scarf was made by"
 }
 
 test "the key shows each stitch just before its name" {
-  drawn = between(sheet_for("hello", each(Grade.all)).1, ">The sampler</text>", "</g>")
+  drawn =
+    between(Sample.of_text("hello", each(Grade.all)).puzzle_sheet(), ">The sampler</text>", "</g>")
   grid = grid_in(drawn)
   [first, second] = labels_in(drawn) else panic("the key has two names")
   expect grid.marks == [:whole(:knit), :whole(:purl)]
@@ -102,7 +101,8 @@ test "the key shows each stitch just before its name" {
 }
 
 test "the sampler shows each letter beside its stitches" {
-  entries = sheet_for("hello", :easy).1.split_text("<g class=\"letter\"").list()[1..]
+  entries =
+    Sample.of_text("hello", :easy).puzzle_sheet().split_text("<g class=\"letter\"").list()[1..]
   expect entries.size == 32
   for at, name in ["space"]
       + "A B C D E F G H I J K L M N O P Q R S T U V W X Y Z . , &#39; ! ?".words().list() {
@@ -114,14 +114,16 @@ test "the sampler shows each letter beside its stitches" {
 }
 
 test "the example has an A running leftward, and a reversed one running rightward above it" {
-  drawn = between(sheet_for("hello", :easy).1, "Both of these spell A<", "</g>")
+  drawn = between(Sample.of_text("hello", :easy).puzzle_sheet(), "Both of these spell A<", "</g>")
   expect marks_in(drawn) == (pattern("pkkkk") + pattern("ppppk")).map(stitch => Mark.whole(stitch))
   expect drawn.contains("M520 180l32 -19v38z\" fill=\"{Yarn.moss.ink}\"")
   expect drawn.contains("M-20 50l-32 -19v38z\" fill=\"#fff\"")
 }
 
 test "each cable's cord runs from its first stitch to its last" {
-  (puzzle, sheet) = sheet_for("you are a marvel", each(Grade.hard, Grade.expert))
+  sample = Sample.of_text("you are a marvel", each(Grade.hard, Grade.expert))
+  puzzle = sample.scarf.puzzle
+  sheet = sample.puzzle_sheet()
   cords = sheet.split_text("<g class=\"cable\">").list()[1..]
   for at, cable in puzzle.layout.cables {
     // There are 24 rows of 15, and a gutter of 26 after every five stitches.
@@ -135,7 +137,7 @@ test "each cable's cord runs from its first stitch to its last" {
 }
 
 test "row 1 starts at the bottom right, and row 2 at the left with a hollow arrow" {
-  lines = sheet_for("you are a marvel", :easy).1.lines()
+  lines = Sample.of_text("you are a marvel", :easy).puzzle_sheet().lines()
   expect lines.any(
     line => line.contains("M1590 2350l32 -19v38z\" fill=\"#21341d\"")
       and line.ends_with(">1</text>")

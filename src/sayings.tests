@@ -1,13 +1,10 @@
 import crc
-import ./design { design }
+import ./samples { Sample }
 
 test "every saying makes a scarf at each of its grades" {
   grade = each(Grade.all)
-  var rng = random.new(1)
   expect Set.of(sayings_for(grade).map(saying => "{saying}")).size == 32
-  for saying in sayings_for(grade) {
-    expect design(sampler.read_message(saying), grade, edit rng) succeeds
-  }
+  for seed, saying in sayings_for(grade) { expect Sample.of_text(saying, grade, seed) succeeds }
 }
 
 // A seed picks a saying by its place, so an edit here would change scarves that people already

@@ -1,10 +1,5 @@
-import random
-import ./answer_sheet
-import ./design { design }
-import ./page { Edition }
-import ./puzzle_sheet
 import ./reader { between, chart_on, scarf_on }
-import ./sampler { read_message }
+import ./samples { Sample }
 
 // How bright a color is once it's printed in gray, as the web's accessibility rules measure it.
 fn luminance(color: Str) -> F64 {
@@ -26,19 +21,18 @@ test "in black and white, a purl stands out from a knit and from the fabric" {
 fn first_fill(part: Str) -> Text { "#{between(part, " fill=\"#", "\"")}" }
 
 test "each sheet draws its purls much darker than its knits and what's behind them" {
-  var rng = random.new(1)
-  scarf = design(read_message("hello"), :easy, edit rng)
-  edition = Edition { seed: 1, grade: :easy, yarn: each(Yarn.all), border: :vine }
+  var sample = Sample.of_text("hello", :easy, 1)
+  sample.edition.yarn = each(Yarn.all)
 
   // A knit is two legs.
-  puzzle = puzzle_sheet.draw(scarf.puzzle, edition)
+  puzzle = sample.puzzle_sheet()
   expect between(puzzle, "<g id=\"knit\"", "</g>").count("<use href=\"#leg\"") == 2
   purl = first_fill(between(puzzle, "<g id=\"purl\"", "</g>"))
   expect contrast(first_fill(between(puzzle, "<g id=\"leg\"", "</g>")), purl) >= 6.0
   expect contrast(first_fill(scarf_on(puzzle)), purl) >= 3.0
 
   // In the chart a knit is an empty square, which may be shaded.
-  answer = answer_sheet.draw(scarf, edition)
+  answer = sample.answer_sheet()
   expect between(answer, "<rect id=\"knit-square\"", ">").contains(" fill=\"none\"")
   dot = first_fill(between(answer, "<g id=\"purl-square\"", "</g>"))
   expect contrast(first_fill(chart_on(answer)), dot) >= 6.0
