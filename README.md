@@ -111,6 +111,6 @@ say that a run finishes.
 - That every daisy is needed, and is clear of the edges, the cables and other daisies. The test goes
   by the program's own solver, and on some expert scarves a person can do without one.
 - That no sheet lands on top of another, whatever their files are called.
-- That a mistake in a name costs no file. test/mistakes.py tries every mix of a dozen good and bad
+- That a mistake in a name costs no file. test/bad_name_costs_no_file.py tries every mix of a dozen good and bad
   names for the three sheets.
 - That a scarf is found at all. If the search ever gives up, it says so and exits with 1.

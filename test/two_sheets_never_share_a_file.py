@@ -2,9 +2,9 @@
 # Sends each two of the three sheets to every pair of places, named in every way. If the two are
 # apart, each has to hold its own sheet and nothing else. If they're one, the run has to be refused.
 import itertools, os, pathlib, subprocess, sys, tempfile
+from naming import COMMAND, OPTIONS, options_for, right_sheets
 
-COMMAND = [os.environ["PROGRAM"], "--seed", "1"]
-OPTIONS = {"puzzle": "--out", "answer": "--answer", "hint sheet": "--hint-sheet"}
+SHEETS = right_sheets()
 
 # Stet's runtime says this in a build for testing.
 NOTICE = b"A saved file had other names (hard links), which still have the old contents. (said once an hour)\n"
@@ -46,12 +46,6 @@ def run(options, is_piped):
     return done.returncode, done.stderr.replace(NOTICE, b""), {**held, "stdout": done.stdout or b""}
 
 
-def options_for(names):
-    return [word for sheet, name in names.items() if name for word in (OPTIONS[sheet], name)]
-
-
-subprocess.run(COMMAND + options_for({sheet: sheet for sheet in OPTIONS}), check=True)
-SHEETS = {sheet: pathlib.Path(sheet).read_bytes() for sheet in OPTIONS}
 UNTOUCHED = {"old": b"kept", "hard-link-to-old": b"kept", "printed": b"", "stdout": b""}
 
 problems = []

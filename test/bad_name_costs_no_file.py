@@ -2,9 +2,9 @@
 # Names the three sheets in every way, good and bad. A run with a mistake has to complain of it,
 # print nothing, and leave all that was there as it was. Any other run has to deliver its sheets.
 import concurrent.futures, itertools, os, pathlib, stat, subprocess, sys, tempfile
+from naming import COMMAND, OPTIONS, options_for, right_sheets
 
-COMMAND = [os.environ["PROGRAM"], "--seed", "1"]
-OPTIONS = {"puzzle": "--out", "answer": "--answer", "hint sheet": "--hint-sheet"}
+SHEETS = right_sheets()
 
 # Each name, and the place that it leads to.
 PLACES = {
@@ -69,7 +69,7 @@ def problem_with(names):
             (folder / f"link-to-{name}").symlink_to(name)
 
         before = {**contents(folder), "stdout": b""}
-        options = [word for sheet, name in names.items() if name for word in (OPTIONS[sheet], name)]
+        options = options_for(names)
         done = subprocess.run(COMMAND + options, cwd=folder, capture_output=True)
         after = {**contents(folder), "stdout": done.stdout}
 
@@ -84,9 +84,6 @@ def problem_with(names):
     if after != (before if complaint else {**before, **sheets}):
         return f"wrong files or output after: moths {' '.join(options)}"
 
-
-subprocess.run(COMMAND + [word for sheet, option in OPTIONS.items() for word in (option, sheet)], check=True)
-SHEETS = {sheet: pathlib.Path(sheet).read_bytes() for sheet in OPTIONS}
 
 namings = [dict(zip(OPTIONS, names)) for names in itertools.product([None, *PLACES, *BAD], repeat=3)]
 with concurrent.futures.ThreadPoolExecutor(4) as pool:
