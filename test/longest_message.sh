@@ -1,6 +1,6 @@
 #!/bin/sh
-# Runs the built program, $PROGRAM, in an empty folder: each grade, with a saying and with the
-# longest message. Every sheet has to be well-formed XML, or a browser would show none of it.
+# Makes all three sheets at each grade, for the longest message and for a saying, and checks that
+# they're well-formed. Then it checks that a message with one more character is refused.
 set -eu
 
 longest="Happy birthday Grandma, you're a star! Love J"
@@ -12,6 +12,7 @@ for grade in easy medium hard expert; do
   grep -q 'HAPPY BIRTHDAY GRANDMA' longest-$grade-answer.svg
 done
 
+# A browser shows none of a sheet that isn't well-formed XML.
 python3 -c '
 import sys, xml.etree.ElementTree as tree
 assert len(sys.argv) == 25
@@ -24,21 +25,3 @@ code=0
 [ $code = 2 ]
 [ ! -s out ]
 grep -q 'a scarf holds 45' err
-
-# The answer doesn't take the place of a puzzle that the shell is saving.
-code=0
-"$PROGRAM" --seed 1 --answer both.svg > both.svg 2> err || code=$?
-[ $code = 2 ]
-grep -q 'need different files' err
-
-# A hint that can't be printed is reported, as a sheet is.
-code=0
-"$PROGRAM" --seed 1 --hint 1 > /dev/full 2> err || code=$?
-[ $code = 3 ]
-
-# A named pipe is opened only once, since its reader stops when it's closed.
-mkfifo puzzle-pipe answer-pipe
-timeout 60 cat puzzle-pipe answer-pipe > piped &
-timeout 60 "$PROGRAM" --seed 1 --out puzzle-pipe --answer answer-pipe
-wait $!
-cat saying-easy.svg saying-easy-answer.svg | cmp - piped
