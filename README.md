@@ -94,14 +94,14 @@ say that a run finishes.
   follows from those before, and mends the scarf by them.
 - The hint sheet. Tests uncover each hint alone, check that the rest of the sheet is the same for
   every message, and work its examples again.
-- Black and white. Tests measure the colors that each sheet draws with. test/print.py has Chromium
+- Black and white. Tests measure the colors that each sheet draws with. test/stitches_and_words_are_legible.py has Chromium
   draw all three, measures every stitch and cable's cord in gray, and checks that no cord touches
   its stitches. It's skipped if there's no Chromium.
-- That the words fit. test/print.py looks for any that collide or cross the border, in the sheet's
+- That the words fit. test/stitches_and_words_are_legible.py looks for any that collide or cross the border, in the sheet's
   font and three that a browser may fall back on, where they're installed. Georgia, which is the
   first choice, hasn't been measured. An old browser may let a wide font run into the border.
 - The dedication. Tests read it back from all three sheets, and check that the rest is as it would
-  be without one, apart from being drawn smaller. test/print.py measures its ink in those four
+  be without one, apart from being drawn smaller. test/dedication_touches_nothing.py measures its ink in those four
   fonts, with the widest letters and piled-up accents, and checks that it touches nothing. Widths
   for alphabets that those fonts lack, such as Chinese, Hindi and Thai, are estimates.
 - That a dedication is refused just when it spells the message. Tests try the rule on lines of mixed
