@@ -99,7 +99,7 @@ fn rows_in_words(scarf: Scarf, left: Int, cell_size: Int, yarn: Yarn) -> Html {
   words_left = left + 28 * letters_per_row + 24
   rows = List.filled_by(layout.rows, row => written_row(layout, scarf.repeat, row))
   longest = rows.map(row => row.size).max() else panic("a scarf has rows")
-  font_size = min(32, (page.right - words_left) * 100 / (47 * longest))
+  font_size = min(32, page.font_size_to_fit(page.right - words_left, longest))
   var parts = List<Html>()
   for row, words in rows {
     y = chart_top + (layout.rows - row) * cell_size - cell_size / 2 + 9

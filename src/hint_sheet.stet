@@ -9,6 +9,25 @@ const full_width = page.right - page.left
 const font_size = 28
 const caption_size = 25
 
+// The notes are at the top, and the lessons begin below their last line. The place of a lesson, or
+// of what follows a row of them, is the baseline of its heading.
+const lessons_top = page.top + 222
+
+// Up to three basic lessons share a row. Each has its caption below its picture, and the row is
+// high enough for the longest caption.
+const basic_gap = 45
+const basic_width = (full_width - 2 * basic_gap) / 3
+const basic_caption_top = 220
+const basic_row_height = 350
+
+// The two lessons on pairs of daisies share the next. Each has its caption beside its picture, and
+// level with the top of it, which saves room for the expert's many hints.
+const pair_gap = 20
+const pair_width = (full_width - pair_gap) / 2
+const pair_picture_width = 405
+const pair_caption_top = 44
+const pair_row_height = 280
+
 // The most room that's left around a hint, when there are few of them.
 const max_spare = 44
 
@@ -23,22 +42,24 @@ pub fn draw(hints: [Text], puzzle: Puzzle, edition: Edition) -> Text {
     page.heading("How to use them", page.left, page.top + 30, yarn),
     page.prose(notes, page.left, page.top + 72, full_width, font_size),
   ]
-  var y = 612
+  var y = lessons_top
   for at, lesson in basics(puzzle, yarn) {
-    x = page.left + at * 585
+    x = page.left + at * (basic_width + basic_gap)
     parts.push(picture(lesson, x, y, yarn))
-    parts.push(page.prose([lesson.caption], x, y + 220, 540, caption_size))
+    parts.push(page.prose([lesson.caption], x, y + basic_caption_top, basic_width, caption_size))
   }
 
-  y += 350
+  y += basic_row_height
   if edition.grade.needs is :compare_daisies {
     for at, lesson in lessons.pairs(yarn) {
-      x = page.left + at * 865
+      x = page.left + at * (pair_width + pair_gap)
       parts.push(picture(lesson, x, y, yarn))
-      parts.push(page.prose([lesson.caption], x + 405, y + 44, 440, caption_size))
+      left = x + pair_picture_width
+      width = pair_width - pair_picture_width
+      parts.push(page.prose([lesson.caption], left, y + pair_caption_top, width, caption_size))
     }
 
-    y += 280
+    y += pair_row_height
   }
 
   parts.push(page.heading("The hints", page.left, y, yarn))

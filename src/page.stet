@@ -100,9 +100,17 @@ pub fn height_of(paragraph: Str, column_width: Int, font_size: Int) -> Int {
 
 fn line_height(font_size: Int) -> Int { font_size * 6 / 5 }
 
-// SVG can't wrap text, so this goes by the average letter of a wide font, after font_style.
+// SVG can't wrap text or fit it to a space, so the two functions below go by the average letter of
+// a wide font, after font_style. This is its width, as a percentage of the type's size.
+const letter_width_percent = 47
+
 fn characters_across(column_width: Int, font_size: Int) -> Int {
-  column_width * 100 / (font_size * 47)
+  column_width * 100 / (font_size * letter_width_percent)
+}
+
+// The largest type in which a line of this many characters fits a column.
+pub fn font_size_to_fit(column_width: Int, characters: Int) -> Int {
+  column_width * 100 / (characters * letter_width_percent)
 }
 
 fn wrap(paragraph: Str, max_characters: Int) -> List<Text> {
