@@ -12,10 +12,10 @@ const lower = 200
 
 pub fn turned_row(yarn: Yarn) -> Lesson {
   parts: List<Html> = [
-    numbered_row("kkpkp", "12345", 0, upper, yarn),
-    arrow(1, -26, upper + 50, yarn),
+    numbered_row("kkpkp", [1, 2, 3, 4, 5], 0, upper, yarn),
+    arrow(:turned, -26, upper + 50, yarn),
     label("on the scarf", 530, upper),
-    numbered_row("ppkpk", "12345", 0, lower, yarn),
+    numbered_row("ppkpk", [1, 2, 3, 4, 5], 0, lower, yarn),
     label("as knitted", 530, lower),
   ]
   Lesson {
@@ -28,10 +28,14 @@ pub fn turned_row(yarn: Yarn) -> Lesson {
 pub fn cable(group_size: Size, yarn: Yarn) -> Lesson {
   require group_size <= 3
 
+  // These stitches are chosen so that swapping the groups looks neither like leaving them alone nor
+  // like reversing the whole row.
   first = "kpp".last_bytes(group_size)
   second = "kpk".first_bytes(group_size)
-  first_numbers = "321".last_bytes(group_size)
-  second_numbers = "654321".last_bytes(2 * group_size).first_bytes(group_size)
+
+  // The row is knitted from the right, so the numbers in each group count down from its left.
+  first_numbers = List.filled_by(group_size, at => group_size - at)
+  second_numbers = first_numbers.map(number => group_size + number)
   right = group_size * stitch_size + scarf_picture.gutter
   width = right + group_size * stitch_size
   parts: List<Html> = [
@@ -41,7 +45,7 @@ pub fn cable(group_size: Size, yarn: Yarn) -> Lesson {
     label("on the scarf", width + 90, upper),
     numbered_row(second, second_numbers, 0, lower, yarn),
     numbered_row(first, first_numbers, right, lower, yarn),
-    arrow(0, width + 26, lower + 50, yarn),
+    arrow(:plain, width + 26, lower + 50, yarn),
     label("swapped back", width + 90, lower),
   ]
   Lesson {
@@ -80,7 +84,7 @@ pub fn pairs(yarn: Yarn) -> List<Lesson> {
     picture: Html.join([
       patch(["wxy", "k4p", "pkk"], 0, yarn),
       patch(["zyx", "p5k", "kpp"], 400, yarn),
-      arrow(1, 378, 60, yarn),
+      arrow(:turned, 378, 60, yarn),
     ]),
     caption: "On the right, a turned row shows x and y as their opposites, so add. Each daisy lacks 2 purls, making 4. Just one copy of x shows a purl, and just one of y. That leaves 2, so w and z both show purls.",
   }
@@ -125,7 +129,7 @@ fn hole(x: Int, y: Int) -> Html {
 
 fn numbered_row(
   symbols: Str,
-  numbers: Str,
+  numbers: [Int],
   left: Int,
   top: Int,
   yarn: Yarn,
@@ -137,7 +141,7 @@ fn numbered_row(
     drawn = draw_symbol(symbol, x, top)
     parts.push(if is_in_cable { thread.inside_cord(drawn, x, top) } else { drawn })
     parts.push("""
-      <text x="{x + 50}" y="{top - 16}" font-size="44" text-anchor="middle">{Char(numbers[at])}</text>
+      <text x="{x + 50}" y="{top - 16}" font-size="44" text-anchor="middle">{numbers[at]}</text>
       """)
   }
 

@@ -138,7 +138,7 @@ fn example(top: Int, yarn: Yarn) -> Html {
 
   """
     {page.heading("Both of these spell A", column_left, top, yarn)}<g id="example" transform="translate({column_left + 50} {top + 36}) scale(0.6)">
-    {parts}{scarf_picture.arrow(1, -20, 50, yarn)}{scarf_picture.arrow(0, 520, 180, yarn)}</g>
+    {parts}{scarf_picture.arrow(:turned, -20, 50, yarn)}{scarf_picture.arrow(:plain, 520, 180, yarn)}</g>
 
     """
 }

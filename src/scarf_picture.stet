@@ -233,9 +233,14 @@ fn row_numbers(layout: Layout, yarn: Yarn) -> Html {
   var parts = List<Html>()
   for row in 0..layout.rows {
     y = top_of(layout, row * layout.width) + 50
-    (tip, outward) = if is_turned(row) { (-38, -1) } else { (fabric_width(layout) + 38, 1) }
+    (kind, tip, outward) = if is_turned(row) {
+      (RowKind.turned, -38, -1)
+    } else {
+      (RowKind.plain, fabric_width(layout) + 38, 1)
+    }
+
     parts.push("""
-      {arrow(row, tip, y, yarn)}<text x="{tip + outward * 70}" y="{y + 17}" font-size="50" text-anchor="middle">{row + 1}</text>
+      {arrow(kind, tip, y, yarn)}<text x="{tip + outward * 70}" y="{y + 17}" font-size="50" text-anchor="middle">{row + 1}</text>
 
       """)
   }
@@ -243,9 +248,15 @@ fn row_numbers(layout: Layout, yarn: Yarn) -> Html {
   Html.join(parts)
 }
 
-// Points the way that the yarn runs along a row. It's hollow if the row is turned.
-pub fn arrow(row: Size, tip: Int, y: Int, yarn: Yarn) -> Html {
-  (back, fill) = if is_turned(row) { (-32, "#fff") } else { (32, yarn.ink) }
+pub type RowKind = plain | turned
+
+// Points the way that the yarn runs along a row: leftward, or rightward and hollow if it's turned.
+pub fn arrow(kind: RowKind, tip: Int, y: Int, yarn: Yarn) -> Html {
+  (back, fill) = match kind {
+    :plain => (32, yarn.ink)
+    :turned => (-32, "#fff")
+  }
+
   """
     <path d="M{tip} {y}l{back} -19v38z" fill="{fill}" stroke="{yarn.ink}" stroke-width="5" stroke-linejoin="round"/>
     """
